@@ -1,0 +1,27 @@
+test "regular endings follow English spelling" {
+  spelled = """
+    fins foxes beaches jellies rays flapped flapping dived diving carried carrying played tying
+    seeing dyeing agreed quitting squatted rowed boxing opened visited bigger happiest wider skied
+    """
+  for word in spelled.words() { expect words.has(word) }
+}
+
+test "misspelled and made-up forms are left out" {
+  for word in "foxs jellys flaped diveing swimmed eated openned mouses gooder stomaches".words() {
+    expect not words.has(word)
+  }
+}
+
+test "the words are in order, with no repeats, and have only the letters a to z" {
+  expect words.size > 10_000
+  for at in 1..words.size { expect words[at - 1] < words[at] }
+  for word in words {
+    expect 2 <= word.size <= 16 and word.bytes.all(letter => letter is 'a'..='z')
+  }
+}
+
+expect starting_with("moon") == ["moon", "moonlight", "moonlit", "moons"]
+expect starting_with("zoos") == ["zoos"]
+expect starting_with("qx").is_empty()
+expect starting_with("zzz").is_empty()
+expect starting_with("").size == words.size
