@@ -1,0 +1,45 @@
+import ./vocabulary
+
+pub fn dive_after(words: Str, number: CanyonNumber = 7) -> Dive {
+  var dive = Dive(number)
+  for word in words.words() { dive.play(word, :qwerty, vocabulary.words) }
+  dive
+}
+
+test "each word starts where the last one ended" {
+  expect dive_after("").pose() == swim.start
+  pose = dive_after("island to").pose()
+  expect (pose.at.x, pose.at.y, pose.heading) == (16, 380, 0)
+}
+
+test "a word can't be reused, even on another layout" {
+  var dive = dive_after("water moon")
+  expect dive.play("water", :qwerty, vocabulary.words) fails Refusal.used
+  expect dive.play("water", :dvorak, vocabulary.words) fails Refusal.used
+  dive.play("waters", :qwerty, vocabulary.words)
+  expect dive.strokes.map(stroke => stroke.word) == ["water", "moon", "waters"]
+}
+
+test "only words of the vocabulary are accepted" {
+  var dive = Dive(7)
+  expect dive.play(
+    each("", "fjfj", "wate", "water moon"),
+    :qwerty,
+    vocabulary.words,
+  ) fails Refusal.unknown
+}
+
+test "missed food drifts to where it was said to be going" {
+  expect dive_after("water").food() == Dive(7).food(further_misses: 1)
+  expect dive_after("water").food() != Dive(7).food()
+}
+
+test "a flap in the middle of a word catches the food, and the next course appears" {
+  dive = dive_after("clockwise")
+  stroke = dive.strokes[0]
+  distances = stroke.flaps.map(flap => flap.pose.at.distance(stroke.food.at))
+  expect stroke.bite == 6 and distances[5] > 76.0 and distances[6] <= 76.0
+  expect stroke.flaps.size == 9
+  expect dive.catches() == 1
+  expect dive.food() == Food { prey: :sea_butterfly, at: Prey.sea_butterfly.position(Canyon(7), 0) }
+}
