@@ -1,10 +1,5 @@
+import ./helpers { dive_after }
 import ./vocabulary
-
-pub fn dive_after(words: Str, number: CanyonNumber = 7) -> Dive {
-  var dive = Dive(number)
-  for word in words.words() { dive.play(word, :qwerty, vocabulary.words) }
-  dive
-}
 
 test "each word starts where the last one ended" {
   expect dive_after("").pose() == swim.start

@@ -1,0 +1,30 @@
+import test_tabs { BrowserTab, css, open_blank_tab, wait }
+import ./dive { Dive }
+import ./vocabulary
+
+// The tests dive in canyon 7, where the krill begins at (151, 300).
+pub fn dive_after(words: Str) -> Dive {
+  var dive = Dive(7)
+  for word in words.words() { dive.play(word, :qwerty, vocabulary.words) }
+  dive
+}
+
+pub fn open_canyon() -> BrowserTab {
+  tab = open_blank_tab()
+  tab.set_frame_rate(5)
+  tab.visit("/?canyon=7")
+  tab
+}
+
+pub fn enter(tab: BrowserTab, word: Str) {
+  tab.type("Your word", word)
+  tab.press("enter")
+}
+
+// Enters the words, and waits until they've been swum.
+pub fn swim_words(tab: BrowserTab, words: Str) {
+  for word in words.words() { enter(tab, word) }
+  wait(200ms * (words.size + 2))
+}
+
+pub fn text_of(tab: BrowserTab, selector: Str) -> Text { tab.texts(css(selector)).join("") }

@@ -1,0 +1,44 @@
+// A word is settled as soon as it's accepted, and the picture then catches up a flap at a time.
+// These functions say what shows once some number of the dive's flaps have been swum.
+import ./dive { Dive }
+import ./food { Food }
+import ./swim { Flap }
+import ./vector { Vector }
+
+// `angle` is the heading in radians. `flap` is the one under way, and `phase` goes from 0 to 1 in
+// it.
+pub data Swimmer { position: Vector, angle: F64, flap: Flap?, phase: F64 }
+
+pub fn all_flaps(dive: Dive) -> List<Flap> { dive.strokes.flat_map(stroke => stroke.flaps) }
+
+pub fn swimmer(flaps: [Flap], swum: F64) -> Swimmer {
+  done = swum.floor().to_int_clamped(0, flaps.size)
+  from = swim.end_of(flaps[..done], swim.start)
+  to = flaps.get(done)?.pose else from
+  phase = swum - F64(done)
+  shortest_turn = (to.heading - from.heading + 180).floor_mod(360) - 180
+  Swimmer {
+    position: Vector.at(from.at).toward(Vector.at(to.at), phase),
+    angle: swim.radians(from.heading) + swim.radians(shortest_turn) * phase,
+    flap: flaps.get(done),
+    phase,
+  }
+}
+
+// `food` is none from a bite until the end of that word, and once there's nothing left to eat.
+pub data Meal { catches: Int, food: Food? }
+
+pub fn meal(dive: Dive, flaps_done: Int) -> Meal {
+  var catches = 0, remaining = flaps_done
+  for stroke in dive.strokes {
+    is_caught = stroke.bite is some(bite) and bite < remaining
+    if is_caught { catches += 1 }
+    if remaining < stroke.flaps.size {
+      return Meal { catches, food: if is_caught { none } else { stroke.food } }
+    }
+
+    remaining -= stroke.flaps.size
+  }
+
+  Meal { catches, food: dive.food() }
+}
