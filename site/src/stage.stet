@@ -1,9 +1,11 @@
 // The canvas that the dive is played on.
 import browser
 import ./camera { Camera }
-import ./canyon { Canyon }
+import ./game
 import ./paint/brush { Pen }
+import ./paint/octopus
 import ./paint/scenery
+import ./playback
 import ./vector { Vector }
 
 pub view Stage() {
@@ -15,8 +17,10 @@ fn animate(canvas: HTMLCanvasElement) {
   loop {
     now = await Window.next_frame()
     size = fit(canvas, pen)
-    camera = Camera.framing([Vector(0.0, 150.0)], size, Vector {}, Vector(560.0, 660.0))
-    scenery.paint(pen, camera, Canyon(7), now / 1000.0)
+    swimmer = playback.swimmer(game.flaps, game.swum)
+    camera = Camera.framing([swimmer.position], size, Vector {}, Vector(560.0, 660.0))
+    scenery.paint(pen, camera, game.dive.canyon, now / 1000.0)
+    brush.through(pen, camera, () => octopus.paint(pen, swimmer, now / 1000.0))
   }
 }
 

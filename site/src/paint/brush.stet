@@ -30,6 +30,11 @@ pub table fin_color(side: Side) -> Color {
   :right => aqua
 }
 
+pub table outward(side: Side) -> F64 {
+  :left  => -1.0
+  :right => 1.0
+}
+
 // Runs `draw` with the pen measuring in the canyon's meters.
 pub fn through(pen: Pen, camera: Camera, draw: fn()) {
   pen.save()

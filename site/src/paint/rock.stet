@@ -4,17 +4,12 @@ import ../camera { Camera }
 import ../canyon { Canyon, floor_depth }
 import ../keyboard { Side }
 import ../vector { Vector }
-import ./brush { Pen, aqua, coral, scatter, violet }
+import ./brush { Pen, aqua, coral, outward, scatter, violet }
 
 const crag_height = 30
 
 // The rules keep the octopus's middle in open water, so rock is drawn back to clear its body.
 const clearance = 44.0
-
-table outward(side: Side) -> F64 {
-  :left  => -1.0
-  :right => 1.0
-}
 
 fn crag(canyon: Canyon, side: Side, row: Int, layer: Int) -> Vector {
   depth = row * crag_height
@@ -39,7 +34,7 @@ fn trace_wall(pen: Pen, camera: Camera, canyon: Canyon, side: Side, layer: Int, 
 pub fn paint_distant_walls(pen: Pen, camera: Camera, canyon: Canyon, layer: Int) {
   for side in Side.all {
     trace_wall(pen, camera, canyon, side, layer + 5, 0.0)
-    brush.fill(pen, "rgb(5 14 40 / 0.26)")
+    brush.fill(pen, "rgb(5 14 40 / 0.17)")
   }
 }
 

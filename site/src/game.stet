@@ -1,0 +1,53 @@
+// The state of the page, and the ways that a player can change it.
+import ./dive { Dive }
+import ./keyboard { Layout }
+import ./playback
+import ./vocabulary
+
+const flap_milliseconds = 200.0
+pub const longest_draft = 16
+
+pub var dive = Dive(7)
+pub var layout = Layout.qwerty
+
+// The letters that have been typed for the next word, and whether they've been tried and refused.
+pub var draft = ""
+pub var was_refused = false
+
+// How many of the dive's flaps the picture has shown, including a part of the current one.
+pub var swum = 0.0
+
+pub live flaps = playback.all_flaps(@dive)
+pub live flaps_done = @swum.floor().to_int_clamped(0, @flaps.size)
+pub live is_swimming = @flaps_done < @flaps.size
+pub live refusal = @dive.refusal(@draft, vocabulary.words)
+
+task swim_along {
+  run while @is_swimming
+
+  var last_frame = await Window.next_frame()
+  loop {
+    now = await Window.next_frame()
+
+    // However long a frame takes, as in a hidden tab, no flap is skipped.
+    @swum = min(@swum + min((now - last_frame) / flap_milliseconds, 1.0), F64(@flaps.size))
+    last_frame = now
+  }
+}
+
+pub fn set_draft(text: Str) {
+  letters = text.lower_ascii().bytes.filter(letter => letter is 'a'..='z').utf8_lossy()
+  @draft = letters.first_bytes(longest_draft)
+  @was_refused = false
+}
+
+// A word can be played while others are still being swum, and takes its turn after them.
+pub fn play_draft() {
+  if @draft.is_empty() { return }
+  @dive.play(@draft, @layout, vocabulary.words) catch _ {
+    @was_refused = true
+    return
+  }
+
+  set_draft("")
+}

@@ -1,0 +1,27 @@
+import test_tabs
+import ./helpers { enter, open_canyon, text_of }
+
+with test_tabs
+
+test "the field keeps only letters, and colors each by its fin" {
+  tab = open_canyon()
+  expect tab.is_focused("Your word")
+  tab.type("Your word", "Is1-laénd!")
+  expect tab.value("Your word") == "island"
+  expect text_of(tab, ".letters .fin-left").lower_ascii() == "sad"
+  expect text_of(tab, ".letters .fin-right").lower_ascii() == "iln"
+  tab.press("escape")
+  expect tab.value("Your word") == ""
+}
+
+test "Enter and Space each play a word, and a refused one stays to be mended" {
+  tab = open_canyon()
+  enter(tab, "water")
+  expect tab.value("Your word") == ""
+  tab.type("Your word", "moon")
+  tab.press("space")
+  expect tab.value("Your word") == ""
+  enter(tab, "MOON")
+  expect tab.value("Your word") == "moon"
+  expect tab.attribute("Your word", "aria-invalid") == "true"
+}
