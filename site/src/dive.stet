@@ -46,6 +46,11 @@ pub fn Dive.preview(self, word: Str, layout: Layout) -> List<Flap> {
   swim.path(@canyon, layout, @pose(), word)
 }
 
+pub fn Dive.would_catch(self, word: Str, layout: Layout) -> Bool {
+  food = @food() else return false
+  @preview(word, layout).any(flap => food.is_in_reach(flap.pose.at))
+}
+
 // Why a word can't be played, or none if it can.
 pub fn Dive.refusal(self, word: Str, vocabulary: [Text]) -> Refusal? {
   if @is_finished() { return :finished }
@@ -67,6 +72,11 @@ pub fn Dive.play(edit self, word: Str, layout: Layout, vocabulary: [Text]) {
       and last.flaps == old @preview(word, layout)
   }
 
+  // A catch that the preview promises is made, and no other.
+  claim if succeeds {
+    @catches() == old @catches() + (if old @would_catch(word, layout) { 1 } else { 0 })
+  }
+
   if @refusal(word, vocabulary) is some(reason) { fail reason }
   food = @food() else fail Refusal.finished
   flaps = @preview(word, layout)
@@ -75,6 +85,6 @@ pub fn Dive.play(edit self, word: Str, layout: Layout, vocabulary: [Text]) {
 }
 
 // Any flap can catch the food, and the rest of the word is still swum.
-pub fn first_bite(flaps: [Flap], food: Food) -> Int? {
+fn first_bite(flaps: [Flap], food: Food) -> Int? {
   flaps.find_where(flap => food.is_in_reach(flap.pose.at))
 }

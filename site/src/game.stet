@@ -20,7 +20,11 @@ pub var swum = 0.0
 pub live flaps = playback.all_flaps(@dive)
 pub live flaps_done = @swum.floor().to_int_clamped(0, @flaps.size)
 pub live is_swimming = @flaps_done < @flaps.size
+pub live meal = playback.meal(@dive, @flaps_done)
+
 pub live refusal = @dive.refusal(@draft, vocabulary.words)
+pub live preview = @dive.preview(@draft, @layout)
+pub live is_on_target = @refusal is none and @dive.would_catch(@draft, @layout)
 
 task swim_along {
   run while @is_swimming

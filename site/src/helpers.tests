@@ -1,4 +1,4 @@
-import test_tabs { BrowserTab, css, open_blank_tab, wait }
+import test_tabs { BrowserTab, TestColor, css, open_blank_tab, wait }
 import ./dive { Dive }
 import ./vocabulary
 
@@ -28,3 +28,11 @@ pub fn swim_words(tab: BrowserTab, words: Str) {
 }
 
 pub fn text_of(tab: BrowserTab, selector: Str) -> Text { tab.texts(css(selector)).join("") }
+
+// Which of the page's colors a pixel has.
+pub fn tint(color: TestColor) -> Text {
+  TestColor { r, g, b, .. } = color
+  if r > 220 and g > 190 and b < 150 { return "gold" }
+  if r > 140 and r > g + 50 { return "coral" }
+  if g > 140 and g > r + 50 { "aqua" } else { "dark" }
+}

@@ -1,10 +1,8 @@
 // The canvas that the dive is played on.
 import browser
-import ./camera { Camera }
 import ./game
 import ./paint/brush { Pen }
-import ./paint/octopus
-import ./paint/scenery
+import ./paint/scene { Motion, Scene }
 import ./playback
 import ./vector { Vector }
 
@@ -13,15 +11,35 @@ pub view Stage() {
 }
 
 fn animate(canvas: HTMLCanvasElement) {
-  pen = canvas.get_context("2d") else return
+  pen = canvas.get_context("2d", alpha: false) else return
+  var motion = Motion(), last_frame: F64? = none
   loop {
     now = await Window.next_frame()
-    size = fit(canvas, pen)
-    swimmer = playback.swimmer(game.flaps, game.swum)
-    camera = Camera.framing([swimmer.position], size, Vector {}, Vector(560.0, 660.0))
-    scenery.paint(pen, camera, game.dive.canyon, now / 1000.0)
-    brush.through(pen, camera, () => octopus.paint(pen, swimmer, now / 1000.0))
+    var seconds = min(now - (last_frame else now), 250.0) / 1000.0
+    last_frame = now
+
+    // With nothing remembered and no time passing, the camera cuts and the scenery keeps still.
+    if Window.matches_media("(prefers-reduced-motion: reduce)") {
+      motion = Motion()
+      seconds = 0.0
+    }
+
+    paint_frame(pen, edit motion, fit(canvas, pen), seconds)
   }
+}
+
+fn paint_frame(pen: Pen, edit motion: Motion, size: Vector, seconds: F64) {
+  shown = Scene {
+    dive: game.dive,
+    swimmer: playback.swimmer(game.flaps, game.swum),
+    meal: game.meal,
+    preview: game.preview,
+    is_playable: game.refusal is none,
+    is_on_target: game.is_on_target,
+  }
+
+  motion.follow(shown, size, seconds)
+  scene.paint(pen, shown, motion)
 }
 
 // Gives the canvas as many pixels as it covers on the screen, and returns its size in CSS pixels.

@@ -15,3 +15,6 @@ pub fn Vector.direction(self) -> Vector {
 }
 
 pub fn Vector.toward(self, other: Vector, share: F64) -> Vector { self + (other - self) * share }
+
+// The same length, at a right angle.
+pub fn Vector.turned(self) -> Vector { Vector(-@y, @x) }

@@ -99,3 +99,11 @@ pub fn rows_in_view(camera: Camera, spacing: Int) -> List<Int> {
   last = whole_meters(camera.bottom_right().y).floor_div(spacing) + 2
   List.filled_by(last - first + 1, row => first + row)
 }
+
+// A capital letter, upright and centered, whichever way the path under it goes.
+pub fn letter(pen: Pen, lowercase: u8, at: Vector, size: Int, color: Str) {
+  pen.font = "700 {size}px ui-rounded, system-ui, sans-serif"
+  pen.text_align = :center
+  pen.fill_style = color
+  pen.fill_text("{Char(lowercase)}".upper_ascii(), at.x, at.y + F64(size) * 0.36)
+}

@@ -1,0 +1,53 @@
+import test_tabs { BrowserTab, css, wait }
+import ./helpers { open_canyon, swim_words, tint }
+
+with test_tabs
+
+// Names the color that's drawn at a place in the canyon, when the view is 600 m high and centered
+// on `center`.
+fn tint_at(tab: BrowserTab, center: (F64, F64), x: F64, y: F64) -> Text {
+  box = tab.bounding_box(css("#stage"))
+  scale = box.height / 600.0
+  across = box.width / 2.0 + (x - center.0) * scale
+  tint(tab.color_at(css("#stage"), across, box.height / 2.0 + (y - center.1) * scale))
+}
+
+// The view starts halfway between the octopus at (0, 0) and the krill at (151, 300).
+const first_view = (75.5, 150.0)
+
+fn open_still_canyon() -> BrowserTab {
+  tab = open_canyon()
+  tab.set_reduced_motion(true)
+  wait(400ms)
+  tab
+}
+
+test "the left fin is coral, the right is aqua, and the food is where the rules have it" {
+  tab = open_still_canyon()
+  expect tint_at(tab, first_view, -40.0, 26.0) == "coral"
+  expect tint_at(tab, first_view, 40.0, 26.0) == "aqua"
+  expect tint_at(tab, first_view, 151.0, 293.0) == "gold"
+}
+
+test "the preview has a bead for each letter, which fills once they make a word" {
+  tab = open_still_canyon()
+  beads = [(8.0, 47.0), (8.0, 95.0), (16.0, 142.0), (16.0, 190.0), (24.0, 237.0), (24.0, 285.0)]
+  tab.type("Your word", "islan")
+  wait(400ms)
+  expect tint_at(tab, first_view, 16.0, 200.0) == "dark"
+  tab.type("Your word", "island")
+  wait(400ms)
+  tints = beads.map(((x, y)) => tint_at(tab, first_view, x, y + 10.0))
+  expect tints == ["aqua", "coral", "aqua", "coral", "aqua", "coral"]
+}
+
+test "the octopus ends where the preview did, and the food drifts" {
+  tab = open_still_canyon()
+  swim_words(tab, "island")
+  krill = Vector.at((helpers.dive_after("island").food() else panic("no food")).at)
+  view = ((24.0 + krill.x) / 2.0, (285.0 + krill.y) / 2.0)
+  expect tint_at(tab, view, 24.0 - 40.0, 285.0 + 26.0) == "coral"
+  expect tint_at(tab, view, 24.0 + 40.0, 285.0 + 26.0) == "aqua"
+  expect tint_at(tab, view, krill.x, krill.y - 7.0) == "gold"
+  expect tint_at(tab, view, 151.0, 293.0) != "gold"
+}
