@@ -24,8 +24,8 @@ fn open_still_canyon() -> BrowserTab {
 
 test "the left fin is coral, the right is aqua, and the food is where the rules have it" {
   tab = open_still_canyon()
-  expect tint_at(tab, first_view, -40.0, 26.0) == "coral"
-  expect tint_at(tab, first_view, 40.0, 26.0) == "aqua"
+  expect tint_at(tab, first_view, -40.0, -64.0) == "coral"
+  expect tint_at(tab, first_view, 40.0, -64.0) == "aqua"
   expect tint_at(tab, first_view, 151.0, 293.0) == "gold"
 }
 
@@ -46,8 +46,8 @@ test "the octopus ends where the preview did, and the food drifts" {
   swim_words(tab, "island")
   krill = Vector.at((helpers.dive_after("island").food() else panic("no food")).at)
   view = ((24.0 + krill.x) / 2.0, (285.0 + krill.y) / 2.0)
-  expect tint_at(tab, view, 24.0 - 40.0, 285.0 + 26.0) == "coral"
-  expect tint_at(tab, view, 24.0 + 40.0, 285.0 + 26.0) == "aqua"
+  expect tint_at(tab, view, 24.0 - 40.0, 285.0 - 64.0) == "coral"
+  expect tint_at(tab, view, 24.0 + 40.0, 285.0 - 64.0) == "aqua"
   expect tint_at(tab, view, krill.x, krill.y - 7.0) == "gold"
   expect tint_at(tab, view, 151.0, 293.0) != "gold"
 }

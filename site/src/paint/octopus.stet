@@ -1,5 +1,5 @@
-// The dumbo octopus. It's drawn as if it were diving straight down, head first and facing us, which
-// puts its left fin on the left of the screen.
+// The dumbo octopus, which swims with its webbed arms spread ahead of it. It's upright when it
+// heads straight down, and the left hand's fin is then on the left of the screen.
 import browser
 import math { pi, tau }
 import ../keyboard { Side }
@@ -17,7 +17,7 @@ pub fn paint(pen: Pen, swimmer: Swimmer, time: F64) {
   pen.save()
   pen.translate(swimmer.position.x, swimmer.position.y)
   pen.rotate(-swimmer.angle)
-  pen.translate(0, -14.0 + 2.0 * (time * 1.6).sin())
+  pen.translate(0, -22.0 + 2.0 * (time * 1.6).sin())
   for side in Side.all {
     paint_fin(pen, side, if swimmer.flap?.side == side { effort } else { 0.0 })
   }
@@ -32,8 +32,8 @@ fn paint_fin(pen: Pen, side: Side, effort: F64) {
   color = brush.fin_color(side)
   pen.save()
   pen.scale(brush.outward(side), 1)
-  pen.translate(24, 22)
-  pen.rotate(0.45 - 1.25 * effort)
+  pen.translate(24, -24)
+  pen.rotate(1.25 * effort - 0.45)
   brush.glow(pen, Vector(22.0, 0.0), 40.0 + 36.0 * effort, color, 0.35 + 0.5 * effort)
   pen.begin_path()
   pen.move_to(-4, -6)
@@ -48,26 +48,26 @@ fn paint_fin(pen: Pen, side: Side, effort: F64) {
 
 // The tips of the arms, from right to left. They ripple at rest, and draw together in a flap.
 fn arm_tips(effort: F64, time: F64) -> List<Vector> {
-  spread = 47.0 - 11.0 * effort + 3.0 * (time * 1.6).cos()
+  spread = 50.0 - 11.0 * effort + 3.0 * (time * 1.6).cos()
   List.filled_by(arm_count, arm => {
     across = 1.0 - 2.0 * F64(arm) / F64(arm_count - 1)
     ripple = 3.0 * (time * 2.6 + F64(arm) * 1.2).sin()
-    Vector(across * spread, -52.0 + 15.0 * across * across - 7.0 * effort + ripple)
+    Vector(across * spread, 48.0 - 14.0 * across * across + 7.0 * effort + ripple)
   })
 }
 
 fn paint_body(pen: Pen, effort: F64, time: F64) {
   tips = arm_tips(effort, time)
   pen.begin_path()
-  pen.ellipse(0, 10, 33, 33, 0, pi, 0, counterclockwise: true)
-  pen.bezier_curve_to(33, -8, 24, -20, tips[0].x, tips[0].y)
+  pen.arc(0, -10, 33, pi, 0)
+  pen.bezier_curve_to(33, 8, 26, 22, tips[0].x, tips[0].y)
   for arm in 1..arm_count {
-    web = tips[arm - 1].toward(tips[arm], 0.5) * 0.8
+    web = tips[arm - 1].toward(tips[arm], 0.5) * 0.72
     pen.quadratic_curve_to(web.x, web.y, tips[arm].x, tips[arm].y)
   }
 
-  pen.bezier_curve_to(-24, -20, -33, -8, -33, 10)
-  shade = pen.create_linear_gradient(0, 30, 0, -55)
+  pen.bezier_curve_to(-26, 22, -33, 8, -33, -10)
+  shade = pen.create_linear_gradient(0, -30, 0, 55)
   shade.add_color_stop(0, skin.css())
   shade.add_color_stop(1, webbing.css())
   pen.fill_style = shade
@@ -76,7 +76,7 @@ fn paint_body(pen: Pen, effort: F64, time: F64) {
   pen.fill()
   pen.stroke()
   for tip in tips {
-    brush.curve(pen, Vector(tip.x * 0.45, -17.0), Vector(tip.x * 0.6, tip.y * 0.7), tip)
+    brush.curve(pen, Vector(tip.x * 0.45, 17.0), Vector(tip.x * 0.6, tip.y * 0.7), tip)
     brush.stroke(pen, skin.css(0.5), 2.5)
   }
 }
@@ -85,10 +85,13 @@ fn paint_face(pen: Pen, time: F64) {
   is_blinking = time.floor_mod(4.5) > 4.35
   for side in Side.all {
     x = brush.outward(side) * 15.0
-    brush.glow(pen, Vector(x * 1.55, -1.0), 10.0, brush.coral, 0.8)
+    brush.glow(pen, Vector(x * 1.55, 1.0), 10.0, brush.coral, 0.8)
     pen.begin_path()
-    pen.ellipse(x, 9, 6.5, if is_blinking { 1.2 } else { 7.5 }, 0, 0, tau)
+    pen.ellipse(x, -9, 6.5, if is_blinking { 1.2 } else { 7.5 }, 0, 0, tau)
     brush.fill(pen, "#241634")
-    if not is_blinking { brush.dot(pen, Vector(x + 2.0, 11.5), 2.4, "white") }
+    if not is_blinking { brush.dot(pen, Vector(x + 2.0, -11.5), 2.4, "white") }
   }
+
+  brush.curve(pen, Vector(-4.0, -1.0), Vector(0.0, 4.0), Vector(4.0, -1.0))
+  brush.stroke(pen, "#7a3c48", 1.8)
 }
