@@ -1,10 +1,13 @@
 // The canvas that the dive is played on.
 import browser
+import ./band
 import ./game
 import ./paint/brush { Pen }
 import ./paint/scene { Motion, Scene }
 import ./playback
 import ./vector { Vector }
+
+live ribbon = band.pieces(game.dive)
 
 pub view Stage() {
   <canvas id="stage" role="img" aria-label="The canyon" on.mount={await animate(element)}></canvas>
@@ -33,6 +36,7 @@ fn paint_frame(pen: Pen, edit motion: Motion, size: Vector, seconds: F64) {
     dive: game.dive,
     swimmer: playback.swimmer(game.flaps, game.swum),
     meal: game.meal,
+    wake: @ribbon[..game.flaps_done],
     preview: game.preview,
     is_playable: game.refusal is none,
     is_on_target: game.is_on_target,

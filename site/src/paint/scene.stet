@@ -1,4 +1,5 @@
 // The picture of a dive in progress.
+import ../band { Piece }
 import ../camera { Camera }
 import ../dive { Dive }
 import ../playback { Meal, Swimmer }
@@ -8,6 +9,7 @@ import ./brush { Pen }
 import ./octopus
 import ./preview
 import ./prey
+import ./ribbon
 import ./scenery
 
 // What the game has to show in one frame.
@@ -15,6 +17,7 @@ pub data Scene {
   dive: read Dive,
   swimmer: Swimmer,
   meal: Meal,
+  wake: [Piece],
   preview: [Flap],
   is_playable: Bool,
   is_on_target: Bool,
@@ -62,6 +65,7 @@ pub fn paint(pen: Pen, scene: Scene, motion: Motion) {
   camera = motion.camera else return
   scenery.paint(pen, camera, scene.dive.canyon, motion.time)
   brush.through(pen, camera, () => {
+    ribbon.paint_wake(pen, scene.wake)
     paint_food(pen, scene, motion)
     octopus.paint(pen, scene.swimmer, motion.time)
     preview.paint(pen, scene.preview, scene.is_playable)
