@@ -6,4 +6,3 @@ main {
 }
 
 .sea { position: relative }
-.helm { padding: 0.9rem 1.25rem; border-top: 1px solid #1a2a4e }

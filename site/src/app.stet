@@ -1,9 +1,10 @@
+import ./helm { Helm }
 import ./stage { Stage }
-import ./word_form { WordForm }
+import ./word_form
 
 view Page() {
-  <main class="dark">
+  <main class="dark" on.keydown={word_form.take_stray_key(event)}>
     <div class="sea"><Stage/></div>
-    <div class="helm"><WordForm/></div>
+    <Helm/>
   </main>
 }

@@ -25,6 +25,7 @@ pub live meal = playback.meal(@dive, @flaps_done)
 pub live refusal = @dive.refusal(@draft, vocabulary.words)
 pub live preview = @dive.preview(@draft, @layout)
 pub live is_on_target = @refusal is none and @dive.would_catch(@draft, @layout)
+pub live completions = vocabulary.starting_with(@draft).filter(word => not @dive.has_used(word))
 
 task swim_along {
   run while @is_swimming
@@ -37,6 +38,12 @@ task swim_along {
     @swum = min(@swum + min((now - last_frame) / flap_milliseconds, 1.0), F64(@flaps.size))
     last_frame = now
   }
+}
+
+// Any swim under way is finished at once, so that no flap is ever seen on the wrong side.
+pub fn choose_layout(chosen: Layout) {
+  @layout = chosen
+  @swum = F64(@flaps.size)
 }
 
 pub fn set_draft(text: Str) {

@@ -1,6 +1,21 @@
 // The field that words are typed in.
 import ./game
 
+// Changes the word from outside the field, which gets the focus so that Enter then plays it.
+pub fn retype(text: Str) {
+  game.set_draft(text)
+  Window.focus("word")
+}
+
+// A letter belongs in the word, whichever control has the focus.
+pub fn take_stray_key(event: KeyEvent) {
+  if event.ctrl or event.meta or event.alt { return }
+  if event.key.bytes is ['a'..='z' | 'A'..='Z'] {
+    event.prevent_default()
+    retype("{game.draft}{event.key}")
+  }
+}
+
 pub view WordForm() {
   <form on.submit={game.play_draft()}>
     <div class="field" class.refused={game.was_refused}>
@@ -10,10 +25,12 @@ pub view WordForm() {
         aria-invalid={game.was_refused}
         placeholder="type a word"
         autofocus
+        inputmode="none"
         autocomplete="off"
         spellcheck="false"
         value={game.draft}
         on.input={game.set_draft(value)}
+        on.keydown={event.stop_propagation()}
         on.keydown.space.prevent={game.play_draft()}
         on.keydown.escape={game.set_draft("")}
       />

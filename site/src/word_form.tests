@@ -8,8 +8,8 @@ test "the field keeps only letters, and colors each by its fin" {
   expect tab.is_focused("Your word")
   tab.type("Your word", "Is1-laénd!")
   expect tab.value("Your word") == "island"
-  expect text_of(tab, ".letters .fin-left").lower_ascii() == "sad"
-  expect text_of(tab, ".letters .fin-right").lower_ascii() == "iln"
+  expect text_of(tab, ".letters .fin-left") == "sad"
+  expect text_of(tab, ".letters .fin-right") == "iln"
   tab.press("escape")
   expect tab.value("Your word") == ""
 }

@@ -1,0 +1,35 @@
+.helm {
+  --key-gap: 4px;
+  --key-width: 2.4rem;
+  --key-height: 2.2rem;
+
+  display: grid;
+  grid-template-columns: auto minmax(0, 30rem) auto;
+  gap: 0.5rem clamp(1rem, 3vw, 2.5rem);
+  justify-content: center;
+  align-items: center;
+  padding: 0.75rem 1rem;
+  border-top: 1px solid #1a2a4e;
+}
+
+.middle { display: grid; gap: 0.5rem }
+.tools { display: flex; gap: 0.4rem; justify-content: space-between; align-items: center }
+
+/* On a phone the halves join, under the field. */
+@media (max-width: 760px) and (orientation: portrait) {
+  .helm {
+    --key-width: min(3rem, (100vw - 58px) / 10);
+    --key-height: 2.6rem;
+
+    grid-template-columns: 1fr 1fr;
+    gap: 0.25rem 10px;
+    padding: 0.5rem 8px 0.75rem;
+  }
+
+  .middle { grid-area: 1 / 1 / 2 / 3 }
+}
+
+@media (max-height: 520px) and (orientation: landscape) {
+  .helm { --key-width: 1.7rem; --key-height: 2rem; column-gap: 0.5rem; padding: 0.25rem 0.5rem }
+  .middle { gap: 0.2rem }
+}

@@ -1,0 +1,64 @@
+import test_tabs { BrowserTab, css, wait }
+import ./helpers { enter, open_canyon, text_of }
+
+with test_tabs
+
+fn keys(tab: BrowserTab, selector: Str) -> Text { text_of(tab, ".half{selector}") }
+
+// Watches each frame of a swim, and lists the keys that light up, as in "Lf Ri Rn".
+fn flaps_seen(tab: BrowserTab) -> Text {
+  var seen = List<Text>()
+  for _ in 0..24 {
+    (left, right) = (keys(tab, ".fin-left .flapping"), keys(tab, ".fin-right .flapping"))
+    lit = if left.is_empty() { "R{right}" } else { "L{left}{right}" }
+    if lit != "R" and seen.last() != lit { seen.push(lit) }
+    wait(100ms)
+  }
+
+  seen.join(" ")
+}
+
+test "each letter flaps once, in order, even if a word is entered before the last is over" {
+  tab = open_canyon()
+  enter(tab, "fin")
+  enter(tab, "water")
+  expect flaps_seen(tab) == "Lf Ri Rn Lw La Lt Le Lr"
+}
+
+test "the chosen layout decides what's shown and what flaps" {
+  tab = open_canyon()
+  expect keys(tab, ".fin-left button") == "qwertasdfgzxcvb"
+  expect keys(tab, ".fin-right button") == "yuiophjklnm"
+  tab.type("Keyboard layout", "Dvorak")
+  expect keys(tab, ".fin-left button") == "pyaoeuiqjkx"
+  enter(tab, "water")
+  expect flaps_seen(tab) == "Rw La Rt Le Rr"
+}
+
+test "changing the layout finishes a swim that began on the old one" {
+  tab = open_canyon()
+  enter(tab, "water")
+  wait(400ms)
+  tab.type("Keyboard layout", "Dvorak")
+  expect flaps_seen(tab) == ""
+}
+
+test "a word can be tapped out, and only keys that continue an unused word stay lit" {
+  tab = open_canyon()
+  for letter in "m o o n x".words() { tab.click(css(".half button", text: letter)) }
+  tab.click("Delete a letter")
+  expect tab.value("Your word") == "moon"
+  expect keys(tab, " button:not(.dead-end)") == "sl"
+  enter(tab, "moons")
+  tab.click("Delete a letter")
+  tab.type("Your word", "moon")
+  expect keys(tab, " button:not(.dead-end)") == "l"
+}
+
+test "letters reach the word while another control has the focus" {
+  tab = open_canyon()
+  tab.press_in("Keyboard layout", "d")
+  tab.press("o")
+  expect tab.value("Your word") == "do"
+  expect keys(tab, ".fin-left button") == "qwertasdfgzxcvb"
+}
