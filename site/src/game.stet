@@ -1,5 +1,7 @@
 // The state of the page, and the ways that a player can change it.
+import ./advice
 import ./dive { Dive }
+import ./hint
 import ./keyboard { Layout }
 import ./playback
 import ./vocabulary
@@ -14,6 +16,10 @@ pub var layout = Layout.qwerty
 pub var draft = ""
 pub var was_refused = false
 
+// Asking again before the next word is played doesn't count as another hint.
+var hinted_turns = Set<Int>()
+pub live hints_taken = @hinted_turns.size
+
 // How many of the dive's flaps the picture has shown, including a part of the current one.
 pub var swum = 0.0
 
@@ -25,7 +31,7 @@ pub live meal = playback.meal(@dive, @flaps_done)
 pub live refusal = @dive.refusal(@draft, vocabulary.words)
 pub live preview = @dive.preview(@draft, @layout)
 pub live is_on_target = @refusal is none and @dive.would_catch(@draft, @layout)
-pub live completions = vocabulary.starting_with(@draft).filter(word => not @dive.has_used(word))
+pub live completions = advice.completions(@dive, @draft)
 
 task swim_along {
   run while @is_swimming
@@ -50,6 +56,12 @@ pub fn set_draft(text: Str) {
   letters = text.lower_ascii().bytes.filter(letter => letter is 'a'..='z').utf8_lossy()
   @draft = letters.first_bytes(longest_draft)
   @was_refused = false
+}
+
+// The hint is put in the field, where it's previewed, and the player may still choose another.
+pub fn take_hint() {
+  set_draft(hint.best_word(@dive, @layout, vocabulary.words) else return)
+  @hinted_turns.add(@dive.strokes.size)
 }
 
 // A word can be played while others are still being swum, and takes its turn after them.

@@ -15,6 +15,10 @@
 .middle { display: grid; gap: 0.5rem }
 .tools { display: flex; gap: 0.4rem; justify-content: space-between; align-items: center }
 
+p { margin: 0; min-height: 1.5em; text-align: center; color: #b9c8e6 }
+.on-target { color: var(--gold); font-weight: 600 }
+.refused { color: var(--coral) }
+
 /* On a phone the halves join, under the field. */
 @media (max-width: 760px) and (orientation: portrait) {
   .helm {
@@ -26,10 +30,12 @@
     padding: 0.5rem 8px 0.75rem;
   }
 
-  .middle { grid-area: 1 / 1 / 2 / 3 }
+  .middle { grid-area: 1 / 1 / 2 / 3; gap: 0.3rem }
+  p { font-size: 0.85rem }
 }
 
 @media (max-height: 520px) and (orientation: landscape) {
   .helm { --key-width: 1.7rem; --key-height: 2rem; column-gap: 0.5rem; padding: 0.25rem 0.5rem }
   .middle { gap: 0.2rem }
+  p { font-size: 0.8rem }
 }

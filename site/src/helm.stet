@@ -1,16 +1,34 @@
 // The controls under the canvas: the word's field, between the two halves of the keyboard.
 import icons { Icon }
+import ./advice
 import ./game
 import ./keys { KeyboardHalf, LayoutPicker }
 import ./word_form { WordForm }
+
+live message = if game.is_swimming and game.draft.is_empty() {
+  "Swimming…"
+} else {
+  advice.about(game.dive, game.layout, game.draft)
+}
 
 pub view Helm() {
   <div class="helm">
     <KeyboardHalf side={:left}/>
     <div class="middle">
       <WordForm/>
+      <p role="status" class.on-target={game.is_on_target} class.refused={game.was_refused}>
+        {@message}
+      </p>
       <div class="tools">
         <LayoutPicker/>
+        <button
+          class="ghost"
+          aria-label="Hint"
+          aria-keyshortcuts="?"
+          on.click={word_form.offer_hint()}
+        >
+          <Icon name={icons.lightbulb}/>"Hint"<kbd class="wide-only">"?"</kbd>
+        </button>
         <button
           class="ghost icon"
           aria-label="Delete a letter"

@@ -7,12 +7,21 @@ pub fn retype(text: Str) {
   Window.focus("word")
 }
 
-// A letter belongs in the word, whichever control has the focus.
+pub fn offer_hint() {
+  game.take_hint()
+  Window.focus("word")
+}
+
+// A letter belongs in the word, and a question mark asks for a hint, whichever control has the
+// focus.
 pub fn take_stray_key(event: KeyEvent) {
   if event.ctrl or event.meta or event.alt { return }
   if event.key.bytes is ['a'..='z' | 'A'..='Z'] {
     event.prevent_default()
     retype("{game.draft}{event.key}")
+  } else if event.key == "?" {
+    event.prevent_default()
+    offer_hint()
   }
 }
 
@@ -30,7 +39,7 @@ pub view WordForm() {
         spellcheck="false"
         value={game.draft}
         on.input={game.set_draft(value)}
-        on.keydown={event.stop_propagation()}
+        on.keydown={if event.key != "?" { event.stop_propagation() }}
         on.keydown.space.prevent={game.play_draft()}
         on.keydown.escape={game.set_draft("")}
       />

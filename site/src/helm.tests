@@ -1,0 +1,44 @@
+import test_tabs
+import ./helpers { enter, open_canyon, swim_words, text_of }
+import ./vocabulary
+
+with test_tabs
+
+test "the page says what a word would do, and why one is refused" {
+  tab = open_canyon()
+  tab.press("enter")
+  expect text_of(tab, ".helm [role=status]") == "The krill is 336 m away. Favor your right hand."
+  tab.type("Your word", "island")
+  expect text_of(tab, ".helm [role=status]") == "ISLAND ends 128 m from the krill."
+  tab.press("enter")
+  expect text_of(tab, ".helm [role=status]") == "Swimming…"
+  enter(tab, "island")
+  expect text_of(tab, ".helm [role=status]") == "You've already used ISLAND in this dive."
+}
+
+// How far a first word ends from the krill, worked out afresh from README.md's account of swimming.
+// It knows nothing of walls, which the best words don't touch.
+fn plain_miss(word: Str, left_keys: Str) -> F64 {
+  var x = 0.0, y = 0.0, degrees = 0.0, last_way = 0.0
+  for letter in word.bytes {
+    way = if left_keys.has(letter) { -1.0 } else { 1.0 }
+    (turn, meters) = if way == last_way { (30.0, 32.0) } else { (10.0, 48.0) }
+    degrees += way * turn
+    x += (meters * degrees.to_radians().sin()).round()
+    y += (meters * degrees.to_radians().cos()).round()
+    last_way = way
+  }
+
+  (x - 151.0).hypot(y - 300.0)
+}
+
+test "the hint is the word that ends nearest the food, on the chosen layout" {
+  tab = open_canyon()
+  tab.click("Hint")
+  expect tab.value("Your word")
+    == vocabulary.words.min_by(word => plain_miss(word, "qwertasdfgzxcvb"))
+  expect tab.is_focused("Your word")
+  tab.type("Keyboard layout", "Dvorak")
+  tab.press_in("Your word", "?")
+  expect tab.value("Your word") == vocabulary.words.min_by(word => plain_miss(word, "pyaoeuiqjkx"))
+}
