@@ -1,8 +1,24 @@
 main {
+  position: relative;
   height: 100dvh;
-  display: grid;
-  grid-template: minmax(0, 1fr) auto / minmax(0, 1fr);
+  display: flex;
+  flex-direction: column;
   background: var(--abyss);
 }
 
-.sea { position: relative }
+.sea { position: relative; flex: 1; min-height: 12rem }
+
+header {
+  position: relative;
+  display: flex;
+  flex-wrap: wrap;
+  gap: 0.25rem 1.5rem;
+  align-items: center;
+  padding: 0.75rem 1.25rem 1.5rem;
+  background: linear-gradient(#040814c0, transparent);
+}
+
+hgroup { flex: 1 }
+h1 { margin: 0; font-size: 1.6rem; font-style: italic; white-space: nowrap }
+h1 span { color: var(--fin) }
+hgroup p { margin: 0; color: #b9c8e6; font-size: 0.8rem }

@@ -1,10 +1,25 @@
+import ./game
+import ./gauges { Gauges }
 import ./helm { Helm }
+import ./lesson { Lesson }
 import ./stage { Stage }
 import ./word_form
 
 view Page() {
   <main class="dark" on.keydown={word_form.take_stray_key(event)}>
-    <div class="sea"><Stage/></div>
+    <div class="sea">
+      <Stage/>
+      <header>
+        <hgroup>
+          <h1>
+            <span class="fin-left">"Left Fin, "</span><span class="fin-right">"Right Fin"</span>
+          </h1>
+          <p>"Canyon {game.dive.canyon.number}"</p>
+        </hgroup>
+        <Gauges/>
+      </header>
+    </div>
+    if game.dive.strokes.is_empty() { <Lesson/> }
     <Helm/>
   </main>
 }

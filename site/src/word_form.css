@@ -32,8 +32,6 @@ input::selection { color: transparent; background: #33487a }
   pointer-events: none;
 }
 
-.letters span { color: var(--fin) }
-
 @media (prefers-reduced-motion: no-preference) {
   .refused { animation: shake 0.3s }
 }

@@ -1,5 +1,6 @@
 // The field that words are typed in.
 import ./game
+import ./letters { Letters }
 
 // Changes the word from outside the field, which gets the focus so that Enter then plays it.
 pub fn retype(text: Str) {
@@ -46,9 +47,7 @@ pub view WordForm() {
 
       // A field has only one color, so its own letters are clear and these lie over them.
       <div class="letters" aria-hidden="true">
-        for at, letter in game.draft.bytes key at {
-          <span class="fin-{game.layout.side_of(letter).name}">"{Char(letter)}"</span>
-        }
+        <Letters word={game.draft} layout={game.layout}/>
       </div>
     </div>
     <button class="primary">"Swim"</button>

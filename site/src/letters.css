@@ -1,0 +1,1 @@
+span { color: var(--fin); font-weight: 700; text-transform: uppercase }
