@@ -3,23 +3,27 @@ import ./gauges { Gauges }
 import ./helm { Helm }
 import ./lesson { Lesson }
 import ./stage { Stage }
+import ./summary { Summary }
 import ./word_form
 
 view Page() {
-  <main class="dark" on.keydown={word_form.take_stray_key(event)}>
-    <div class="sea">
-      <Stage/>
-      <header>
-        <hgroup>
-          <h1>
-            <span class="fin-left">"Left Fin, "</span><span class="fin-right">"Right Fin"</span>
-          </h1>
-          <p>"Canyon {game.dive.canyon.number}"</p>
-        </hgroup>
-        <Gauges/>
-      </header>
-    </div>
-    if game.dive.strokes.is_empty() { <Lesson/> }
-    <Helm/>
+  <main class="dark" on.keydown={if not game.shows_ribbon { word_form.take_stray_key(event) }}>
+    if game.shows_ribbon {
+      <Summary/>
+    } else {
+      <div class="sea"><Stage/><Masthead/></div>
+      if game.dive.strokes.is_empty() { <Lesson/> }
+      <Helm/>
+    }
   </main>
+}
+
+view Masthead() {
+  <header>
+    <hgroup>
+      <h1><span class="fin-left">"Left Fin, "</span><span class="fin-right">"Right Fin"</span></h1>
+      <p>"Canyon {game.dive.canyon.number}"</p>
+    </hgroup>
+    <Gauges/>
+  </header>
 }

@@ -47,7 +47,7 @@ pub fn pieces(dive: Dive) -> List<Piece> {
 fn route_of(dive: Dive) -> List<Vector> {
   ends = playback.all_flaps(dive).map(flap => Vector.at(flap.pose.at))
   angle = swim.radians(dive.pose().heading)
-  beyond = Vector.at(dive.pose().at) + Vector(angle.sin(), angle.cos()) * 48.0
+  beyond = Vector.at(dive.pose().at) + Vector.along(angle) * 48.0
   [Vector.at(swim.start.at)] + ends + [beyond]
 }
 

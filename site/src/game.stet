@@ -23,6 +23,8 @@ pub live hints_taken = @hinted_turns.size
 // How many of the dive's flaps the picture has shown, including a part of the current one.
 pub var swum = 0.0
 
+pub var shows_ribbon = false
+
 pub live flaps = playback.all_flaps(@dive)
 pub live flaps_done = @swum.floor().to_int_clamped(0, @flaps.size)
 pub live is_swimming = @flaps_done < @flaps.size
@@ -45,6 +47,17 @@ task swim_along {
     last_frame = now
   }
 }
+
+task end_dive {
+  run while @dive.is_finished() and not @is_swimming
+
+  // This leaves time to see the last catch.
+  await sleep(1s)
+  show_ribbon()
+}
+
+pub fn show_ribbon() { @shows_ribbon = true }
+pub fn keep_swimming() { @shows_ribbon = false }
 
 // Any swim under way is finished at once, so that no flap is ever seen on the wrong side.
 pub fn choose_layout(chosen: Layout) {

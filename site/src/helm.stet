@@ -29,6 +29,9 @@ pub view Helm() {
         >
           <Icon name={icons.lightbulb}/>"Hint"<kbd class="wide-only">"?"</kbd>
         </button>
+        <button class="ghost" disabled={game.dive.strokes.is_empty()} on.click={game.show_ribbon()}>
+          <Icon name={icons.spline}/>"Ribbon"
+        </button>
         <button
           class="ghost icon"
           aria-label="Delete a letter"

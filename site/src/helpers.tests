@@ -9,6 +9,10 @@ pub fn dive_after(words: Str) -> Dive {
   dive
 }
 
+// These words catch all the food there.
+pub const whole_dive =
+  "hockey anthem able health auburn ago indigo hill abbeys chapel ace injury hides"
+
 pub fn open_canyon() -> BrowserTab {
   tab = open_blank_tab()
   tab.set_frame_rate(5)

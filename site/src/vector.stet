@@ -18,3 +18,6 @@ pub fn Vector.toward(self, other: Vector, share: F64) -> Vector { self + (other 
 
 // The same length, at a right angle.
 pub fn Vector.turned(self) -> Vector { Vector(-@y, @x) }
+
+// One meter along a heading that's given in radians.
+pub fn Vector.along(angle: F64) -> Vector { Vector(angle.sin(), angle.cos()) }

@@ -21,7 +21,7 @@ pub fn paint(pen: Pen, flaps: [Flap], is_playable: Bool) {
 
 // An arrowhead for the way that the octopus will be left facing.
 fn paint_heading(pen: Pen, at: Vector, angle: F64) {
-  ahead = Vector(angle.sin(), angle.cos())
+  ahead = Vector.along(angle)
   (base, across) = (at + ahead * 23.0, ahead.turned() * 9.0)
   brush.polyline(pen, [base + across, at + ahead * 33.0, base - across])
   brush.stroke(pen, foam.css(0.9), 3.0)

@@ -1,22 +1,31 @@
 // The glowing ribbon of words.
 import browser
+import math { tau }
 import ../band { Piece }
-import ./brush { Pen, fin_color, foam }
+import ../vector { Vector }
+import ./brush { Color, Pen, fin_color, scatter }
 
+const halo = Color(80, 80, 235)
+
+// The light isn't added up, or a tangle in the ribbon would burn out to white.
+pub fn paint_glow(pen: Pen, pieces: [Piece]) {
+  for piece in pieces { brush.glow(pen, piece.center(), 220.0, halo, 0.15) }
+  for piece in pieces {
+    brush.glow(pen, piece.center(), 85.0, fin_color(piece.side), 0.5)
+  }
+
+  for at, piece in pieces { paint_motes(pen, piece, at) }
+}
+
+// Where the ribbon crosses itself, the later part lies on top. Each letter waits for the piece
+// after its own, which could otherwise cover a corner of it.
 pub fn paint(pen: Pen, pieces: [Piece]) {
-  pen.save()
-  pen.global_composite_operation = :lighter
-  for piece in pieces {
-    brush.glow(pen, piece.center(), 100.0, fin_color(piece.side), 0.3)
+  for at in 0..=pieces.size {
+    if pieces.get(at) is some(piece) { paint_silk(pen, piece) }
+    if pieces.get(at - 1) is some(piece) {
+      brush.letter(pen, piece.letter, piece.center(), 33, "white")
+    }
   }
-
-  pen.global_composite_operation = :source_over
-  for piece in pieces { paint_silk(pen, piece) }
-  for piece in pieces {
-    brush.letter(pen, piece.letter, piece.center(), 31, "#0a1030")
-  }
-
-  pen.restore()
 }
 
 // In play the ribbon is only a faint wake, so that it isn't mistaken for the preview.
@@ -30,14 +39,24 @@ pub fn paint_wake(pen: Pen, pieces: [Piece]) {
 }
 
 fn paint_silk(pen: Pen, piece: Piece) {
-  color = fin_color(piece.side).css()
+  color = fin_color(piece.side)
   brush.polyline(pen, piece.outline())
-  brush.fill(pen, color)
 
-  // The outline closes the hairline that would show between one piece and the next.
-  brush.stroke(pen, color, 1.5)
+  // The glow is shaded here first, so that a white letter can be read on it.
+  brush.fill(pen, "rgb(12 16 70 / 0.85)")
+  brush.fill(pen, color.css(0.3))
   for way in [-1.0, 1.0] {
     brush.polyline(pen, piece.edge(way))
-    brush.stroke(pen, foam.css(), 2.5)
+    brush.stroke(pen, color.css(0.18), 15.0)
+    brush.stroke(pen, color.css(), 5.0)
+  }
+}
+
+// Plankton that the flap stirred into light.
+fn paint_motes(pen: Pen, piece: Piece, seed: Int) {
+  for mote in 0..6 {
+    offset =
+      Vector.along(tau * scatter(seed, mote)) * (40.0 + 110.0 * scatter(seed, mote + 10).powi(2))
+    brush.glow(pen, piece.center() + offset, 3.0 + F64(mote), fin_color(piece.side), 1.0)
   }
 }

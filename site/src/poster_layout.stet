@@ -1,0 +1,55 @@
+// Where things go on the picture of a whole dive.
+import ./camera { Camera }
+import ./dive { Dive }
+import ./keyboard { Side }
+import ./playback
+import ./swim
+import ./vector { Vector }
+
+pub const size = Vector(1100.0, 1300.0)
+pub const label_width = 240.0
+
+const top = 110.0
+const bottom = 1230.0
+const roomy_line = 36.0
+
+// A word in the margin, with a line to `anchor` on the ribbon. These are in the poster's pixels.
+pub data Label { stroke: Int, margin: Side, y: F64, line_height: F64, anchor: Vector }
+
+// The view that fits the whole ribbon under the title and between the labels.
+pub fn camera_for(dive: Dive) -> Camera {
+  ends = playback.all_flaps(dive).map(flap => Vector.at(flap.pose.at))
+  room = Vector(size.x - 2.0 * label_width, bottom - top)
+  (padding, least) = (Vector(50.0, 60.0), Vector(500.0, 900.0))
+  fitted = Camera.framing([Vector.at(swim.start.at)] + ends, room, padding, least)
+  lowered = Vector(0.0, (top + bottom - size.y) / 2.0 / fitted.scale)
+  Camera { center: fitted.center - lowered, scale: fitted.scale, size }
+}
+
+// The words take turns between the margins, and each is as level with its stretch of the ribbon as
+// its neighbors allow.
+pub fn labels(dive: Dive) -> List<Label> {
+  lens = camera_for(dive)
+  level = List.filled_by(dive.strokes.size, stroke => {
+    flaps = dive.strokes[stroke].flaps
+    anchor = lens.pixel_of(Vector.at(flaps[flaps.size / 2].pose.at))
+    Label { stroke, margin: Side.all[stroke % 2], y: anchor.y, line_height: roomy_line, anchor }
+  })
+
+  Side.all.flat_map(margin => spread(level.filter(label => label.margin == margin)))
+}
+
+// Moves each label below the one before it, while leaving room on the poster for those after it.
+fn spread(level: [Label]) -> List<Label> {
+  line_height = min(roomy_line, (bottom - top) / F64(max(level.size, 1)))
+  var column = level.sorted_by(label => label.y), next_free = top
+  count = column.size
+  for at, edit label in column {
+    lowest = bottom - F64(count - 1 - at) * line_height
+    label.y = min(max(label.y, next_free), lowest)
+    label.line_height = line_height
+    next_free = label.y + line_height
+  }
+
+  column
+}

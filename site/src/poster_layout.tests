@@ -1,0 +1,24 @@
+import ./vocabulary
+
+test "the ribbon and all its labels fit on the poster, however long the dive" {
+  word_count = each(0, 1, 2, 15, 150)
+  var dive = Dive(7)
+  for at in 0..word_count {
+    dive.play(vocabulary.words[at * 89], :qwerty, vocabulary.words)
+  }
+
+  lens = camera_for(dive)
+  for flap in playback.all_flaps(dive) {
+    pixel = lens.pixel_of(Vector.at(flap.pose.at))
+    expect label_width < pixel.x < size.x - label_width and top < pixel.y < bottom
+  }
+
+  placed = labels(dive)
+  expect placed.map(label => label.stroke).sorted() == List.filled_by(word_count, at => at)
+  for at, label in placed {
+    expect top <= label.y <= bottom
+    for other in placed[..at].filter(other => other.margin == label.margin) {
+      expect label.y - other.y > label.line_height - 0.001
+    }
+  }
+}

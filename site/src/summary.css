@@ -1,0 +1,42 @@
+.summary {
+  display: grid;
+  grid-template-rows: 100dvh;
+  grid-template-columns: minmax(0, calc(100dvh * 11 / 13)) minmax(21rem, 28rem);
+  justify-content: center;
+}
+
+.picture { height: 100dvh; border-radius: 0; background: var(--abyss) }
+
+section { display: flex; flex-direction: column; gap: 1.25rem; padding: 2rem; overflow-y: auto }
+
+h1 { margin: 0; font-size: 2rem; font-style: italic; outline: none }
+
+dl { display: flex; justify-content: space-between; gap: 0.75rem; margin: 0 }
+dt { color: #b9c8e6; font-size: 0.7rem; letter-spacing: 0.1em; text-transform: uppercase }
+dd { margin: 0; color: var(--fin, white); font-size: 1.9rem }
+
+.actions { display: grid; grid-template-columns: 1fr 1fr; gap: 0.5rem }
+
+ol { margin: 0; padding-left: 2rem }
+li { margin: 0; padding: 0.3rem 0; border-bottom: 1px solid #14213f }
+li::marker { color: #8497bb }
+li small { float: right; color: var(--gold) }
+.word { letter-spacing: 0.08em }
+
+@media (max-width: 860px) and (orientation: portrait) {
+  .summary { display: block; overflow-y: auto }
+  .picture { height: min(70dvh, 100vw * 13 / 11) }
+  section { padding: 1.25rem }
+}
+
+/* The dive is uncovered from the top down, as it was swum. */
+@media (prefers-reduced-motion: no-preference) {
+  .picture {
+    mask: linear-gradient(black 45%, transparent 55%) 0 0 / 100% 230% no-repeat;
+    animation: uncover 2.5s ease-out;
+  }
+}
+
+@keyframes uncover {
+  from { mask-position: 0 100% }
+}

@@ -1,0 +1,107 @@
+// The screen that shows a dive as a ribbon, with its figures and its words.
+import browser
+import icons { Icon }
+import extra/zoomable { Zoom, Zoomable }
+import ./food { Prey }
+import ./game
+import ./letters { Letters }
+import ./paint/poster
+import ./poster_layout
+
+const most_sharpness = 2.5
+
+live caption = [
+  "Canyon {game.dive.canyon.number}",
+  "{game.dive.catches()} of {Prey.all.size} eaten",
+  game.dive.strokes.size.with_noun("word", "words"),
+  game.hints_taken.with_noun("hint", "hints"),
+].join(" · ")
+
+pub view Summary() {
+  <div class="summary">
+    <div class="picture"><Poster/></div>
+    <section>
+      // The focus goes here and not to a button, which a late Enter or Space would press.
+      <h1 tabindex="-1" autofocus>
+        if game.dive.is_finished() { "A well-fed octopus" } else { "Your dive so far" }
+      </h1>
+      <Figures/>
+      <Actions/>
+      <WordList/>
+    </section>
+  </div>
+}
+
+view Poster() {
+  var zoom = Zoom.new()
+  var pixel_ratio = window.device_pixel_ratio
+
+  // A canvas with far more pixels than the screen looks jagged, so it gets them only when zoomed.
+  live sharpness = if @zoom.scale > 1.0 {
+    most_sharpness
+  } else {
+    min(1.2 * @pixel_ratio, most_sharpness)
+  }
+
+  <Zoomable
+    label="The ribbon of your dive"
+    zoom={edit @zoom}
+    most={4.0}
+    fills={true}
+    wheel_zooms={true}
+  >
+    <canvas
+      id="poster"
+      key="{@sharpness}"
+      width={poster_layout.size.x * @sharpness}
+      height={poster_layout.size.y * @sharpness}
+      role="img"
+      aria-label={@caption}
+      on.mount={paint(element)}
+    ></canvas>
+  </Zoomable>
+}
+
+fn paint(canvas: HTMLCanvasElement) {
+  pen = canvas.get_context("2d") else return
+  scale = F64(canvas.width) / poster_layout.size.x
+  pen.scale(scale, scale)
+  poster.paint(pen, game.dive, @caption)
+}
+
+view Figures() {
+  left_flaps = game.flaps.count(flap => flap.side == :left)
+
+  <dl>
+    <div><dt>"Words"</dt><dd>"{game.dive.strokes.size}"</dd></div>
+    <div><dt>"Hints"</dt><dd>"{game.hints_taken}"</dd></div>
+    <div class="fin-left"><dt>"Left flaps"</dt><dd>"{left_flaps}"</dd></div>
+    <div class="fin-right"><dt>"Right flaps"</dt><dd>"{game.flaps.size - left_flaps}"</dd></div>
+  </dl>
+}
+
+view Actions() {
+  <div class="actions">
+    if not game.dive.is_finished() {
+      <button class="primary" on.click={game.keep_swimming()}>"Keep swimming"</button>
+    }
+    <button on.click={await save_picture()}><Icon name={icons.download}/>"Save picture"</button>
+  </div>
+}
+
+fn save_picture() {
+  canvas = document.element("canvas#poster")
+  png = await canvas.blob("image/png") else return
+  Files.download(File([png], "canyon-{game.dive.canyon.number}.png"))
+}
+
+view WordList() {
+  <ol aria-label="Your words">
+    for stroke in game.dive.strokes key stroke.word {
+      <li>
+        <span class="word"><Letters word={stroke.word} layout={stroke.layout}/></span>
+        if stroke.bite is not none { <small>" caught the {stroke.food.prey.label}"</small> }
+      </li>
+    }
+  </ol>
+}

@@ -1,0 +1,62 @@
+import test_tabs { becomes_true, css, wait }
+import ./band
+import ./helpers { dive_after, enter, open_canyon, swim_words, tint, whole_dive }
+
+with test_tabs
+
+test "the last catch ends the dive, and its words and figures are listed" {
+  set_time_limit(180s)
+  tab = open_canyon()
+  tab.resize(500, 700)
+  for word in whole_dive.words() { enter(tab, word) }
+  enter(tab, "moon")
+  expect tab.is_visible("That's the last of the food.") and not tab.is_visible(css("#poster"))
+  wait(16s)
+  expect tab.texts(css("h1")) == ["A well-fed octopus"]
+  expect tab.name_of(css("#poster")) == "Canyon 7 · 8 of 8 eaten · 13 words · 0 hints"
+  expect tab.texts(css(".word")).join(" ") == whole_dive
+  expect tab.texts(css("li"))[..3]
+    == ["hockey caught the krill", "anthem", "able caught the sea butterfly"]
+  expect not tab.is_visible("Keep swimming")
+
+  // Someone who's still typing mustn't lose the ribbon.
+  for key in ["a", "space", "enter"] { tab.press(key) }
+  expect tab.is_visible(css("#poster"))
+}
+
+test "the ribbon can be seen partway, and the dive then goes on" {
+  tab = open_canyon()
+  expect tab.is_disabled("Ribbon")
+  tab.click("Hint")
+  tab.click("Hint")
+  enter(tab, "water")
+  tab.click("Hint")
+  enter(tab, "moon")
+  enter(tab, "sea")
+  tab.type("Your word", "isl")
+  tab.click("Ribbon")
+  expect tab.texts(css("dl div")) == ["Words 3", "Hints 2", "Left flaps 8", "Right flaps 4"]
+  tab.click("Keep swimming")
+  expect tab.value("Your word") == "isl" and tab.is_focused("Your word")
+}
+
+test "the poster draws each letter in the color of its fin, and can be saved" {
+  tab = open_canyon()
+  enter(tab, "hockey")
+  enter(tab, "anthem")
+  tab.click("Ribbon")
+
+  dive = dive_after("hockey anthem")
+  shrink = tab.bounding_box(css("#poster")).width / poster_layout.size.x
+  tints = band.pieces(dive).map(piece => {
+    edge = piece.center() + piece.rungs[4].across
+    pixel = poster_layout.camera_for(dive).pixel_of(edge) * shrink
+    tint(tab.color_at(css("#poster"), pixel.x, pixel.y))
+  })
+
+  expect tints.join(" ") == "aqua aqua coral aqua coral aqua coral aqua coral aqua coral aqua"
+
+  tab.click("Save picture")
+  expect becomes_true(10s, () => tab.downloads().size == 1)
+  expect tab.downloads()[0].name == "canyon-7.png" and tab.downloads()[0].body[1..4] == "PNG".bytes
+}
