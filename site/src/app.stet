@@ -1,3 +1,5 @@
+import widgets/dialog
+import widgets/toasts
 import ./game
 import ./gauges { Gauges }
 import ./helm { Helm }
@@ -15,6 +17,8 @@ view Page() {
       if game.dive.strokes.is_empty() { <Lesson/> }
       <Helm/>
     }
+    <dialog.ConfirmDialog/>
+    <toasts.ToastList/>
   </main>
 }
 

@@ -5,7 +5,14 @@ import random
 pub const floor_depth = 2700
 const section_height = 300
 
-pub type CanyonNumber = Int where 1 <= it <= 99_999
+pub const canyon_count = 99_999
+pub type CanyonNumber = Int where 1 <= it <= canyon_count
+
+// Everyone gets the same canyon on the same day in UTC. The first was on January 1, 2027.
+pub fn canyon_of_the_day(now: Moment) -> CanyonNumber {
+  first_day = 20_819
+  (now.ms().floor_div(24h.ms()) - first_day).floor_mod(canyon_count) + 1
+}
 
 // `y` is the depth below the canyon's mouth, where a dive begins.
 pub data Point { x: Int, y: Int }

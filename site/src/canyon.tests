@@ -1,3 +1,9 @@
+import time
+
+expect time.parse("2027-01-01T00:00:00Z").map(canyon_of_the_day) == 1
+expect time.parse("2027-01-08T23:59:59Z").map(canyon_of_the_day) == 8
+expect time.parse("2026-12-31T12:00:00Z").map(canyon_of_the_day) == canyon_count
+
 expect Point { x: 1, y: 2 }.distance(Point { x: -2, y: 6 }) == 5.0
 expect [0, 75, 150, 300].map(down => ease(100, 420, down)) == [100, 150, 260, 420]
 

@@ -1,29 +1,40 @@
 // The state of the page, and the ways that a player can change it.
+import router
+import storage
 import ./advice
+import ./canyon { CanyonNumber, canyon_of_the_day }
 import ./dive { Dive }
 import ./hint
 import ./keyboard { Layout }
+import ./logbook { Records, SavedDive, Settings }
 import ./playback
 import ./vocabulary
 
 const flap_milliseconds = 200.0
 pub const longest_draft = 16
 
-pub var dive = Dive(7)
-pub var layout = Layout.qwerty
+// Each tab has a dive of its own, so two can't overwrite each other's words.
+live saved_dive = storage.slot<SavedDive?>("dive", none, area: :session)
+live settings = storage.slot("settings", Settings {})
+live records = storage.slot("records", Records {})
+
+pub var dive = opening_dive().replay(vocabulary.words)
+
+// This is read once, so that another tab can't change the layout in the middle of a word.
+pub var layout = @settings.value.layout
 
 // The letters that have been typed for the next word, and whether they've been tried and refused.
 pub var draft = ""
 pub var was_refused = false
 
 // Asking again before the next word is played doesn't count as another hint.
-var hinted_turns = Set<Int>()
+var hinted_turns = Set.of(opening_dive().hinted_turns)
 pub live hints_taken = @hinted_turns.size
 
 // How many of the dive's flaps the picture has shown, including a part of the current one.
-pub var swum = 0.0
+pub var swum = F64(playback.all_flaps(@dive).size)
 
-pub var shows_ribbon = false
+pub var shows_ribbon = @dive.is_finished()
 
 pub live flaps = playback.all_flaps(@dive)
 pub live flaps_done = @swum.floor().to_int_clamped(0, @flaps.size)
@@ -34,6 +45,27 @@ pub live refusal = @dive.refusal(@draft, vocabulary.words)
 pub live preview = @dive.preview(@draft, @layout)
 pub live is_on_target = @refusal is none and @dive.would_catch(@draft, @layout)
 pub live completions = advice.completions(@dive, @draft)
+
+pub live record = @records.value.fewest_words.get(@dive.canyon.number)
+
+// The dive that this tab was in, unless the address asks for another canyon.
+fn opening_dive() -> SavedDive {
+  asked = CanyonNumber.of(router.query("canyon")?.to_int() else 0)
+  if @saved_dive.value is some(saved) and (asked is none or asked == saved.canyon) { return saved }
+  SavedDive { canyon: asked else canyon_of_the_day(Clock.now()) }
+}
+
+fn save_dive() { @saved_dive.set(SavedDive.from(@dive, @hinted_turns.keys())) }
+
+pub fn start_dive(number: CanyonNumber) {
+  @dive = Dive(number)
+  @hinted_turns = Set<Int>()
+  @swum = 0.0
+  @shows_ribbon = false
+  set_draft("")
+  save_dive()
+  router.replace("?canyon={number}")
+}
 
 task swim_along {
   run while @is_swimming
@@ -62,6 +94,7 @@ pub fn keep_swimming() { @shows_ribbon = false }
 // Any swim under way is finished at once, so that no flap is ever seen on the wrong side.
 pub fn choose_layout(chosen: Layout) {
   @layout = chosen
+  @settings.change(it => it.layout = chosen)
   @swum = F64(@flaps.size)
 }
 
@@ -75,6 +108,7 @@ pub fn set_draft(text: Str) {
 pub fn take_hint() {
   set_draft(hint.best_word(@dive, @layout, vocabulary.words) else return)
   @hinted_turns.add(@dive.strokes.size)
+  save_dive()
 }
 
 // A word can be played while others are still being swum, and takes its turn after them.
@@ -86,4 +120,9 @@ pub fn play_draft() {
   }
 
   set_draft("")
+  save_dive()
+  if @dive.is_finished() {
+    (finished, hints) = (@dive, @hints_taken)
+    @records.change(it => it.enter(finished, hints))
+  }
 }

@@ -15,7 +15,7 @@ dl { display: flex; justify-content: space-between; gap: 0.75rem; margin: 0 }
 dt { color: #b9c8e6; font-size: 0.7rem; letter-spacing: 0.1em; text-transform: uppercase }
 dd { margin: 0; color: var(--fin, white); font-size: 1.9rem }
 
-.actions { display: grid; grid-template-columns: 1fr 1fr; gap: 0.5rem }
+p { margin: 0; color: #b9c8e6 }
 
 ol { margin: 0; padding-left: 2rem }
 li { margin: 0; padding: 0.3rem 0; border-bottom: 1px solid #14213f }

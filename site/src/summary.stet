@@ -1,10 +1,10 @@
 // The screen that shows a dive as a ribbon, with its figures and its words.
 import browser
-import icons { Icon }
 import extra/zoomable { Zoom, Zoomable }
 import ./food { Prey }
 import ./game
 import ./letters { Letters }
+import ./next_steps { NextSteps }
 import ./paint/poster
 import ./poster_layout
 
@@ -26,7 +26,13 @@ pub view Summary() {
         if game.dive.is_finished() { "A well-fed octopus" } else { "Your dive so far" }
       </h1>
       <Figures/>
-      <Actions/>
+      <p>
+        match game.record {
+          some(words) => "Your best in canyon {game.dive.canyon.number} is {words} words."
+          none => "Finish canyon {game.dive.canyon.number} with no hints to set a record."
+        }
+      </p>
+      <NextSteps/>
       <WordList/>
     </section>
   </div>
@@ -78,21 +84,6 @@ view Figures() {
     <div class="fin-left"><dt>"Left flaps"</dt><dd>"{left_flaps}"</dd></div>
     <div class="fin-right"><dt>"Right flaps"</dt><dd>"{game.flaps.size - left_flaps}"</dd></div>
   </dl>
-}
-
-view Actions() {
-  <div class="actions">
-    if not game.dive.is_finished() {
-      <button class="primary" on.click={game.keep_swimming()}>"Keep swimming"</button>
-    }
-    <button on.click={await save_picture()}><Icon name={icons.download}/>"Save picture"</button>
-  </div>
-}
-
-fn save_picture() {
-  canvas = document.element("canvas#poster")
-  png = await canvas.blob("image/png") else return
-  Files.download(File([png], "canyon-{game.dive.canyon.number}.png"))
 }
 
 view WordList() {

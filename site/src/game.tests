@@ -1,0 +1,77 @@
+import test_tabs { css, wait }
+import ./helpers { enter, open_canyon, text_of, whole_dive }
+
+with test_tabs
+
+test "with no canyon in the address, or one that doesn't exist, the day's canyon opens" {
+  tab = open_canyon()
+  for address in ["/", "/?canyon=0", "/?canyon=deep", "/?canyon=100000"] {
+    tab.visit(address)
+    expect text_of(tab, "hgroup p") == "Canyon 60"  // The test's clock is on March 1, 2027.
+  }
+}
+
+test "a reload keeps the dive, its hints and the layout, and a link to another canyon doesn't" {
+  tab = open_canyon()
+  enter(tab, "island")
+  tab.type("Keyboard layout", "Dvorak")
+  enter(tab, "to")
+  tab.click("Hint")
+  tab.reload()
+  expect tab.texts(css("dd")) == ["380 m", "2", "0 of 8"]
+  expect tab.value("Keyboard layout") == "dvorak"
+  enter(tab, "island")
+  tab.click("Ribbon")
+  expect tab.name_of(css("#poster")) == "Canyon 7 · 0 of 8 eaten · 2 words · 1 hint"
+
+  tab.visit("/?canyon=8")
+  expect text_of(tab, "hgroup p") == "Canyon 8" and text_of(tab, "#words") == "0"
+}
+
+test "leaving a dive partway has to be confirmed, and then frees its words" {
+  tab = open_canyon()
+  tab.click("Hint")
+  enter(tab, "hockey")
+  tab.click("Ribbon")
+  tab.click("Dive again")
+  tab.click("Cancel")
+  expect tab.texts(css(".word")) == ["hockey"]
+  tab.click("Dive again")
+  tab.click("Leave")
+  expect tab.texts(css("dd")) == ["0 m", "0", "0 of 8"] and tab.is_focused("Your word")
+  enter(tab, "hockey")
+  tab.click("Ribbon")
+  expect tab.name_of(css("#poster")) == "Canyon 7 · 1 of 8 eaten · 1 word · 0 hints"
+}
+
+test "two tabs dive separately, and share the record that one of them sets" {
+  set_time_limit(120s)
+  (tab, other) = (open_canyon(), open_canyon())
+  for at, word in whole_dive.words().list() {
+    enter(tab, word)
+    if at == 1 { enter(other, "hockey") }
+  }
+
+  tab.reload()
+  expect tab.is_visible("Your best in canyon 7 is 13 words.")
+  other.reload()
+  other.click("Ribbon")
+  expect other.texts(css(".word")) == ["hockey"]
+  expect other.is_visible("Your best in canyon 7 is 13 words.")
+
+  tab.click("Copy canyon link")
+  expect tab.copied()?.ends_with("/?canyon=7") == true
+  tab.click("New canyon")
+  wait(2s)
+  number = text_of(tab, "hgroup p").trim_prefix("Canyon ")
+  expect number != "7" and tab.address() == "/?canyon={number}"
+}
+
+test "a dive with a hint sets no record" {
+  set_time_limit(120s)
+  tab = open_canyon()
+  tab.click("Hint")
+  for word in whole_dive.words() { enter(tab, word) }
+  tab.click("Ribbon")
+  expect tab.is_visible("Finish canyon 7 with no hints to set a record.")
+}

@@ -1,0 +1,50 @@
+// What's kept in the browser.
+import json { Json }
+import ./canyon { CanyonNumber }
+import ./dive { Dive }
+import ./keyboard { Layout }
+
+pub data Settings { layout: Layout = :qwerty }
+pub Settings is Json
+
+// A dive is kept as its words and played again, so what's saved can't get around the rules.
+pub data SavedDive {
+  canyon: CanyonNumber,
+  words: List<SavedWord> = [],
+  hinted_turns: List<Int> = [],
+}
+
+pub SavedDive is Json
+
+pub data SavedWord { word: Text, layout: Layout }
+pub SavedWord is Json
+
+pub fn SavedDive.from(dive: Dive, hinted_turns: [Int]) -> SavedDive {
+  words = dive.strokes.map(stroke => SavedWord { word: stroke.word, layout: stroke.layout })
+  SavedDive { canyon: dive.canyon.number, words, hinted_turns }
+}
+
+// This stops at a word that's refused, since those after it would start from the wrong place.
+pub fn SavedDive.replay(self, vocabulary: [Text]) -> Dive {
+  var dive = Dive(@canyon)
+  for saved in @words {
+    dive.play(saved.word, saved.layout, vocabulary) catch _ { break }
+  }
+
+  dive
+}
+
+// The fewest words that each canyon has been finished in, without a hint.
+pub data Records { fewest_words: Map<Int, Int> = Map() }
+pub Records is Json
+
+pub fn Records.enter(edit self, dive: Dive, hints: Int) {
+  // No record is ever lost or made worse.
+  claim every number, words in old @fewest_words {
+    @fewest_words.get(number) is some(now) and now <= words
+  }
+
+  if hints > 0 or not dive.is_finished() { return }
+  (number, words) = (dive.canyon.number, dive.strokes.size)
+  @fewest_words[number] = min(words, @fewest_words.get(number) else words)
+}
