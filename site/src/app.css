@@ -22,3 +22,11 @@ hgroup { flex: 1 }
 h1 { margin: 0; font-size: 1.6rem; font-style: italic; white-space: nowrap }
 h1 span { color: var(--fin) }
 hgroup p { margin: 0; color: #b9c8e6; font-size: 0.8rem }
+
+/* A phone has no room to lay the header over the canvas. */
+@media (max-width: 620px) {
+  .sea { display: grid; grid-template: auto minmax(0, 1fr) / minmax(0, 1fr) }
+  .sea :global(canvas) { grid-area: 2 / 1 / 3 / 2 }
+  header { flex-wrap: nowrap; gap: 0.25rem; padding: 0.35rem 0.25rem 0.35rem 0.6rem }
+  h1 { font-size: 1rem; white-space: normal }
+}

@@ -4,6 +4,7 @@ import ./game
 import ./gauges { Gauges }
 import ./helm { Helm }
 import ./lesson { Lesson }
+import ./sound { MuteButton }
 import ./stage { Stage }
 import ./summary { Summary }
 import ./word_form
@@ -29,5 +30,6 @@ view Masthead() {
       <p>"Canyon {game.dive.canyon.number}"</p>
     </hgroup>
     <Gauges/>
+    <MuteButton/>
   </header>
 }

@@ -46,6 +46,7 @@ pub live preview = @dive.preview(@draft, @layout)
 pub live is_on_target = @refusal is none and @dive.would_catch(@draft, @layout)
 pub live completions = advice.completions(@dive, @draft)
 
+pub live is_muted = @settings.value.is_muted
 pub live record = @records.value.fewest_words.get(@dive.canyon.number)
 
 // The dive that this tab was in, unless the address asks for another canyon.
@@ -97,6 +98,8 @@ pub fn choose_layout(chosen: Layout) {
   @settings.change(it => it.layout = chosen)
   @swum = F64(@flaps.size)
 }
+
+pub fn toggle_mute() { @settings.change(it => it.is_muted = not it.is_muted) }
 
 pub fn set_draft(text: Str) {
   letters = text.lower_ascii().bytes.filter(letter => letter is 'a'..='z').utf8_lossy()

@@ -14,3 +14,11 @@ dd { display: flex; gap: 4px; align-items: center; height: 1.6rem; margin: 0; fo
 }
 
 .lit { opacity: 1; background: var(--gold); box-shadow: 0 0 10px var(--gold) }
+
+@media (max-width: 960px) {
+  dl { gap: 0.5rem }
+  dt { font-size: 0.6rem; letter-spacing: 0.06em }
+  dd { gap: 1px; height: 1.2rem; font-size: 0.85rem }
+  #depth { min-width: 3.2rem }
+  .pip { width: 8px; height: 8px }
+}

@@ -4,7 +4,7 @@ import ./canyon { CanyonNumber }
 import ./dive { Dive }
 import ./keyboard { Layout }
 
-pub data Settings { layout: Layout = :qwerty }
+pub data Settings { layout: Layout = :qwerty, is_muted: Bool = false }
 pub Settings is Json
 
 // A dive is kept as its words and played again, so what's saved can't get around the rules.

@@ -1,6 +1,7 @@
 // The field that words are typed in.
 import ./game
 import ./letters { Letters }
+import ./sound
 
 // Changes the word from outside the field, which gets the focus so that Enter then plays it.
 pub fn retype(text: Str) {
@@ -26,8 +27,14 @@ pub fn take_stray_key(event: KeyEvent) {
   }
 }
 
+fn play() {
+  sound.wake()
+  game.play_draft()
+  Window.focus("word")
+}
+
 pub view WordForm() {
-  <form on.submit={game.play_draft()}>
+  <form on.submit={play()}>
     <div class="field" class.refused={game.was_refused}>
       <input
         id="word"
@@ -41,7 +48,7 @@ pub view WordForm() {
         value={game.draft}
         on.input={game.set_draft(value)}
         on.keydown={if event.key != "?" { event.stop_propagation() }}
-        on.keydown.space.prevent={game.play_draft()}
+        on.keydown.space.prevent={play()}
         on.keydown.escape={game.set_draft("")}
       />
 
