@@ -48,11 +48,11 @@ test "a word can be tapped out, and only keys that continue an unused word stay 
   for letter in "m o o n x".words() { tab.click(css(".half button", text: letter)) }
   tab.click("Delete a letter")
   expect tab.value("Your word") == "moon"
-  expect keys(tab, " button:not(.dead-end)") == "sl"
-  enter(tab, "moons")
+  expect keys(tab, " button:not(.dead-end)") == "sbl"
+  enter(tab, "moonlit")
   tab.click("Delete a letter")
-  tab.type("Your word", "moon")
-  expect keys(tab, " button:not(.dead-end)") == "l"
+  tab.type("Your word", "moonli")
+  expect keys(tab, " button:not(.dead-end)") == "g"
 }
 
 test "letters reach the word while another control has the focus" {

@@ -20,8 +20,16 @@ test "the words are in order, with no repeats, and have only the letters a to z"
   }
 }
 
-expect starting_with("moon") == ["moon", "moonlight", "moonlit", "moons"]
+expect starting_with("moon").join(" ")
+  == "moon moonbeam moonbeams moonlight moonlit moons moonshine"
+
 expect starting_with("zoos") == ["zoos"]
 expect starting_with("qx").is_empty()
 expect starting_with("zzz").is_empty()
 expect starting_with("").size == words.size
+
+test "every letter begins some word" {
+  for letter in "abcdefghijklmnopqrstuvwxyz".chars {
+    expect not starting_with("{letter}").is_empty()
+  }
+}
