@@ -48,7 +48,7 @@ pub fn Dive.preview(self, word: Str, layout: Layout) -> List<Flap> {
 
 pub fn Dive.would_catch(self, word: Str, layout: Layout) -> Bool {
   food = @food() else return false
-  @preview(word, layout).any(flap => food.is_in_reach(flap.pose.at))
+  first_bite(@preview(word, layout), food) is not none
 }
 
 // Why a word can't be played, or none if it can.
@@ -73,8 +73,8 @@ pub fn Dive.play(edit self, word: Str, layout: Layout, vocabulary: [Text]) {
   }
 
   // A catch that the preview promises is made, and no other.
-  claim if succeeds {
-    @catches() == old @catches() + (if old @would_catch(word, layout) { 1 } else { 0 })
+  claim if (old self).would_catch(word, layout) returns promised {
+    @catches() == old @catches() + (if succeeds and promised { 1 } else { 0 })
   }
 
   if @refusal(word, vocabulary) is some(reason) { fail reason }
@@ -86,5 +86,7 @@ pub fn Dive.play(edit self, word: Str, layout: Layout, vocabulary: [Text]) {
 
 // Any flap can catch the food, and the rest of the word is still swum.
 fn first_bite(flaps: [Flap], food: Food) -> Int? {
+  claim (result is not none) == any flap in flaps { food.is_in_reach(flap.pose.at) }
+
   flaps.find_where(flap => food.is_in_reach(flap.pose.at))
 }
