@@ -1,5 +1,5 @@
 import test_tabs
-import ./helpers { enter, open_canyon, swim_words, text_of }
+import ./helpers { enter, open_canyon, text_of }
 import ./vocabulary
 
 with test_tabs

@@ -1,5 +1,5 @@
-import test_tabs { BrowserTab, css, wait }
-import ./helpers { open_canyon, swim_words, tint }
+import test_tabs { BrowserTab, becomes_true, css, wait }
+import ./helpers { dive_after, enter, open_canyon, swim_words, tint }
 
 with test_tabs
 
@@ -44,10 +44,21 @@ test "the preview has a bead for each letter, which fills once they make a word"
 test "the octopus ends where the preview did, and the food drifts" {
   tab = open_still_canyon()
   swim_words(tab, "island")
-  krill = Vector.at((helpers.dive_after("island").food() else panic("no food")).at)
+  krill = Vector.at((dive_after("island").food() else panic("no food")).at)
   view = ((24.0 + krill.x) / 2.0, (285.0 + krill.y) / 2.0)
   expect tint_at(tab, view, 24.0 - 40.0, 285.0 - 64.0) == "coral"
   expect tint_at(tab, view, 24.0 + 40.0, 285.0 - 64.0) == "aqua"
   expect tint_at(tab, view, krill.x, krill.y - 7.0) == "gold"
   expect tint_at(tab, view, 151.0, 293.0) != "gold"
+}
+
+test "halfway through a left-hand letter, the left fin is down and the right is still up" {
+  tab = open_still_canyon()
+  tab.set_frame_rate(10)
+  enter(tab, "to")
+
+  // The octopus is then at (-4, 23.5), and has turned 5°.
+  view = (73.5, 161.75)
+  expect becomes_true(400ms, () => tint_at(tab, view, -47.0, -5.0) == "coral")
+  expect tint_at(tab, view, 41.0, -37.0) == "aqua" and tint_at(tab, view, 50.0, 3.0) == "dark"
 }
