@@ -62,3 +62,25 @@ test "halfway through a left-hand letter, the left fin is down and the right is 
   expect becomes_true(400ms, () => tint_at(tab, view, -47.0, -5.0) == "coral")
   expect tint_at(tab, view, 41.0, -37.0) == "aqua" and tint_at(tab, view, 50.0, 3.0) == "dark"
 }
+
+test "the preview follows a change of layout" {
+  tab = open_still_canyon()
+  tab.type("Your word", "water")
+  wait(400ms)
+  expect tint_at(tab, first_view, 24.0, 247.0) == "dark"
+  tab.type("Keyboard layout", "Dvorak")
+  wait(400ms)
+  expect tint_at(tab, first_view, 24.0, 247.0) == "aqua"
+}
+
+test "the ring closes only for a word that can be played and would catch the food" {
+  tab = open_still_canyon()
+
+  // The first two have the same path, which ends 71 m from the krill.
+  for (word, is_closed) in [("hockey", true), ("hockeu", false), ("island", false)] {
+    tab.type("Your word", word)
+    wait(400ms)
+    ring = List.filled_by(6, at => Vector(151.0, 300.0) + Vector.along(F64(at) * 0.05) * 76.0)
+    expect ring.all(place => tint_at(tab, first_view, place.x, place.y) == "gold") == is_closed
+  }
+}

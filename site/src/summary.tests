@@ -60,3 +60,12 @@ test "the poster draws each letter in the color of its fin, and can be saved" {
   expect becomes_true(10s, () => tab.downloads().size == 1)
   expect tab.downloads()[0].name == "canyon-7.png" and tab.downloads()[0].body[1..4] == "PNG".bytes
 }
+
+test "a word is listed with the sides that it was played on" {
+  tab = open_canyon()
+  enter(tab, "water")
+  tab.type("Keyboard layout", "Dvorak")
+  enter(tab, "waters")
+  tab.click("Ribbon")
+  expect tab.texts(css(".word .fin-left")).join("") == "waterae"
+}

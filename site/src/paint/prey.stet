@@ -25,7 +25,7 @@ pub fn paint_reach(pen: Pen, prey: Prey, at: Vector, is_on_target: Bool) {
   brush.circle(pen, at, F64(prey.reach))
   brush.fill(pen, gold.css(if is_on_target { 0.2 } else { 0.04 }))
   if not is_on_target { pen.set_line_dash([4.0, 9.0]) }
-  brush.stroke(pen, gold.css(0.8), if is_on_target { 4.0 } else { 1.8 })
+  brush.stroke(pen, gold.css(), if is_on_target { 4.0 } else { 1.8 })
   pen.set_line_dash(List<F64>())
 }
 
