@@ -33,6 +33,8 @@ pub fn Dive.catches(self) -> Int { @strokes.count(stroke => stroke.bite is not n
 // The food that's being chased, or none once it's all been eaten. With `further_misses`, it's where
 // that food will have drifted to.
 pub fn Dive.food(self, further_misses: Int = 0) -> Food? {
+  claim (result is none) == @is_finished()
+
   prey = try Prey.all.get(@catches())
   misses = @strokes.count(stroke => stroke.food.prey == prey)
   Food { prey, at: prey.position(@canyon, misses + further_misses) }
@@ -40,7 +42,11 @@ pub fn Dive.food(self, further_misses: Int = 0) -> Food? {
 
 pub fn Dive.is_finished(self) -> Bool { @catches() >= Prey.all.size }
 
-pub fn Dive.has_used(self, word: Str) -> Bool { @strokes.any(stroke => stroke.word == word) }
+pub fn Dive.has_used(self, word: Str) -> Bool {
+  claim result == any stroke in @strokes { stroke.word == word }
+
+  @strokes.any(stroke => stroke.word == word)
+}
 
 pub fn Dive.preview(self, word: Str, layout: Layout) -> List<Flap> {
   swim.path(@canyon, layout, @pose(), word)

@@ -11,7 +11,7 @@ import ./playback
 import ./vocabulary
 
 const flap_milliseconds = 200.0
-pub const longest_draft = 16
+const longest_draft = 16
 
 // Each tab has a dive of its own, so two can't overwrite each other's words.
 live saved_dive = storage.slot<SavedDive?>("dive", none, area: :session)
