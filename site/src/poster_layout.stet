@@ -26,14 +26,17 @@ pub fn camera_for(dive: Dive) -> Camera {
   Camera { center: fitted.center - lowered, scale: fitted.scale, size }
 }
 
-// The words take turns between the margins, and each is as level with its stretch of the ribbon as
-// its neighbors allow.
+// The words go in pairs, one to each margin, so that neither's line crosses the other's stretch of
+// the ribbon. Each is as level with its own stretch as its neighbors allow.
 pub fn labels(dive: Dive) -> List<Label> {
   lens = camera_for(dive)
-  level = List.filled_by(dive.strokes.size, stroke => {
-    flaps = dive.strokes[stroke].flaps
-    anchor = lens.pixel_of(Vector.at(flaps[flaps.size / 2].pose.at))
-    Label { stroke, margin: Side.all[stroke % 2], y: anchor.y, line_height: roomy_line, anchor }
+  middles = dive.strokes.map(stroke => stroke.flaps[stroke.flaps.size / 2].pose.at)
+  level = List.filled_by(middles.size, stroke => {
+    anchor = lens.pixel_of(Vector.at(middles[stroke]))
+    partner = min(if stroke % 2 == 0 { stroke + 1 } else { stroke - 1 }, middles.size - 1)
+    is_leftmost = (middles[stroke].x, stroke) <= (middles[partner].x, partner)
+    margin: Side = if is_leftmost { :left } else { :right }
+    Label { stroke, margin, y: anchor.y, line_height: roomy_line, anchor }
   })
 
   Side.all.flat_map(margin => spread(level.filter(label => label.margin == margin)))

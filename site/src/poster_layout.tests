@@ -1,4 +1,10 @@
+import ./helpers { dive_after }
 import ./vocabulary
+
+test "of two words, the one that's further left is labeled on the left" {
+  placed = labels(dive_after("water moon"))
+  expect placed.map(label => (label.stroke, label.margin)) == [(1, Side.left), (0, Side.right)]
+}
 
 test "the ribbon and all its labels fit on the poster, however long the dive" {
   word_count = each(0, 1, 2, 15, 150)
