@@ -75,3 +75,20 @@ test "a dive with a hint sets no record" {
   tab.click("Ribbon")
   expect tab.is_visible("Finish canyon 7 with no hints to set a record.")
 }
+
+test "a reload doesn't wipe out a hint, even one that's taken just before the last word" {
+  set_time_limit(120s)
+  tab = open_canyon()
+  for word in whole_dive.words() {
+    if word == "hides" {
+      tab.press("?")
+      tab.reload()
+    }
+
+    enter(tab, word)
+  }
+
+  tab.click("Ribbon")
+  expect tab.name_of(css("#poster")) == "Canyon 7 · 8 of 8 eaten · 13 words · 1 hint"
+  expect tab.is_visible("Finish canyon 7 with no hints to set a record.")
+}

@@ -38,7 +38,23 @@ pub fn SavedDive.replay(self, vocabulary: [Text]) -> Dive {
 pub data Records { fewest_words: Map<Int, Int> = Map() }
 pub Records is Json
 
-pub fn Records.enter(edit self, dive: Dive, hints: Int) {
+pub fn Records.enter(edit self, dive: Dive, hints: Size) {
+  // Only a dive that ate all eight morsels with no hint counts. It sets its canyon's record, unless
+  // that's already as good.
+  spec counts = hints == 0 and dive.strokes.count(stroke => stroke.bite is not none) >= 8
+  spec stands =
+    (old @fewest_words).get(dive.canyon.number) is some(best) and best <= dive.strokes.size
+  claim if counts and not stands {
+    @fewest_words.get(dive.canyon.number) == dive.strokes.size
+  } else {
+    self == old self
+  }
+
+  // No other canyon's record is set or changed.
+  claim every number: Int {
+    number == dive.canyon.number or @fewest_words.get(number) == (old @fewest_words).get(number)
+  }
+
   // No record is ever lost or made worse.
   claim every number, words in old @fewest_words {
     @fewest_words.get(number) is some(now) and now <= words

@@ -29,3 +29,10 @@ test "only a finished dive with no hints sets a record" {
     expect records.fewest_words.get(7) == after
   }
 }
+
+test "a canyon's first finished dive sets its record, and no other canyon's" {
+  var records = Records {}
+  records.fewest_words[8] = 20
+  records.enter(dive_after(whole_dive), 0)
+  expect records.fewest_words.map((number, words) => (number, words)) == [(8, 20), (7, 13)]
+}
