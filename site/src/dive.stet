@@ -16,16 +16,33 @@ pub type Dive { pub readonly canyon: Canyon, pub readonly strokes: List<Stroke> 
   }
   // Every flap was made by a letter, on the layout that its word was played with.
   claim every stroke in @strokes { swim.spells(stroke.flaps, stroke.word, stroke.layout) }
+  // Each word starts where the last one ended, and facing the same way.
+  claim every turn, stroke in @strokes {
+    swim.is_swum_from(stroke.flaps, pose_after(@strokes[..turn]), @canyon)
+  }
   // No flap ends in rock.
   claim every stroke in @strokes {
     every flap in stroke.flaps { @canyon.is_open(flap.pose.at) }
   }
 
+// Where the latest flap of these words left the octopus.
+pub spec fn pose_after(strokes: [Stroke]) -> Pose {
+  last = strokes.last() else return swim.start
+  last.flaps.last()?.pose else pose_after(strokes[..strokes.size - 1])
+}
+
 pub fn Dive.new(number: CanyonNumber) -> Dive { Dive { canyon: Canyon(number), strokes: [] } }
 
 pub fn Dive.pose(self) -> Pose {
-  last = @strokes.last() else return swim.start
-  swim.end_of(last.flaps, swim.start)
+  claim result == pose_after(@strokes)
+
+  for turn, stroke in reverse @strokes {
+    invariant pose_after(@strokes) == pose_after(@strokes[..turn])
+
+    if stroke.flaps.last() is some(flap) { return flap.pose }
+  }
+
+  swim.start
 }
 
 pub fn Dive.catches(self) -> Int { @strokes.count(stroke => stroke.bite is not none) }
@@ -49,6 +66,9 @@ pub fn Dive.has_used(self, word: Str) -> Bool {
 }
 
 pub fn Dive.preview(self, word: Str, layout: Layout) -> List<Flap> {
+  claim swim.spells(result, word, layout)
+  claim swim.is_swum_from(result, pose_after(@strokes), @canyon)
+
   swim.path(@canyon, layout, @pose(), word)
 }
 

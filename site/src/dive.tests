@@ -7,6 +7,12 @@ test "each word starts where the last one ended" {
   expect (pose.at.x, pose.at.y, pose.heading) == (16, 380, 0)
 }
 
+test "a word with no letters, if a vocabulary had one, would leave the octopus where it is" {
+  var dive = dive_after("island")
+  dive.play("", :qwerty, [""])
+  expect dive.pose() == dive_after("island").pose()
+}
+
 test "a word can't be reused, even on another layout" {
   var dive = dive_after("water moon")
   expect dive.play("water", :qwerty, vocabulary.words) fails Refusal.used

@@ -20,14 +20,16 @@ table Beat | degrees: Int | meters: F64 {
 // The path that a word takes. The preview, the hint and the dive all use this one function.
 pub fn path(canyon: Canyon, layout: Layout, from: Pose, word: Str) -> List<Flap> {
   claim spells(result, word, layout)
+  claim is_swum_from(result, from, canyon)
   claim every flap in result { canyon.is_open(flap.pose.at) }
 
   var flaps = List<Flap>(), pose = from
   for letter in word.bytes {
+    invariant is_swum_from(flaps, from, canyon) and pose == end_of(flaps, from)
+
     side = layout.side_of(letter)
     beat: Beat = if flaps.last()?.side == side { :spin } else { :glide }
-    turn = if side == :left { -beat.degrees } else { beat.degrees }
-    pose = advance(canyon, pose.at, pose.heading + turn, beat.meters)
+    pose = after_flap(canyon, pose, side, beat)
     flaps.push(Flap { letter, side, pose })
   }
 
@@ -41,7 +43,26 @@ pub spec fn spells(flaps: [Flap], word: Str, layout: Layout) -> Bool {
   }
 }
 
-pub fn end_of(flaps: [Flap], from: Pose) -> Pose { flaps.last()?.pose else from }
+// The first flap starts at `from`, and each other where the one before it ended. A flap spins only
+// if it repeats a fin, so the first never does.
+pub spec fn is_swum_from(flaps: [Flap], from: Pose, canyon: Canyon) -> Bool {
+  every at, flap in flaps {
+    before = if at == 0 { from } else { flaps[at - 1].pose }
+    beat: Beat = if at > 0 and flaps[at - 1].side == flap.side { :spin } else { :glide }
+    flap.pose == after_flap(canyon, before, flap.side, beat)
+  }
+}
+
+pub fn end_of(flaps: [Flap], from: Pose) -> Pose {
+  claim result == if flaps.is_empty() { from } else { flaps[flaps.size - 1].pose }
+
+  flaps.last()?.pose else from
+}
+
+fn after_flap(canyon: Canyon, from: Pose, side: Side, beat: Beat) -> Pose {
+  turn = if side == :left { -beat.degrees } else { beat.degrees }
+  advance(canyon, from.at, from.heading + turn, beat.meters)
+}
 
 // Swims ahead, unless that would end in rock, in which case the octopus bounces off it.
 fn advance(canyon: Canyon, from: Point, heading: Int, meters: F64) -> Pose {
