@@ -20,6 +20,10 @@ pub type Dive { pub readonly canyon: Canyon, pub readonly strokes: List<Stroke> 
   claim every turn, stroke in @strokes {
     swim.is_swum_from(stroke.flaps, pose_after(@strokes[..turn]), @canyon)
   }
+  // The courses come one at a time and in order, and each drifts once for each word that misses it.
+  claim every turn, stroke in @strokes { is_food_after(stroke.food, @strokes[..turn], @canyon) }
+  // Food is caught by the first flap that ends in its ring, and never from outside it.
+  claim every stroke in @strokes { is_first_bite(stroke.bite, stroke.flaps, stroke.food) }
   // No flap ends in rock.
   claim every stroke in @strokes {
     every flap in stroke.flaps { @canyon.is_open(flap.pose.at) }
@@ -29,6 +33,33 @@ pub type Dive { pub readonly canyon: Canyon, pub readonly strokes: List<Stroke> 
 pub spec fn pose_after(strokes: [Stroke]) -> Pose {
   last = strokes.last() else return swim.start
   last.flaps.last()?.pose else pose_after(strokes[..strokes.size - 1])
+}
+
+pub spec fn courses_eaten(strokes: [Stroke]) -> Int {
+  strokes.count(stroke => stroke.bite is not none)
+}
+
+// How many words have been played since the latest catch.
+pub spec fn misses_in_a_row(strokes: [Stroke]) -> Int {
+  claim 0 <= result <= strokes.size
+
+  last = strokes.last() else return 0
+  if last.bite is none { misses_in_a_row(strokes[..strokes.size - 1]) + 1 } else { 0 }
+}
+
+// The food is the first course that these words haven't eaten, and has drifted once for each miss.
+pub spec fn is_food_after(food: Food, strokes: [Stroke], canyon: Canyon) -> Bool {
+  Int(food.prey) == courses_eaten(strokes)
+    and food.at == food.prey.position(canyon, misses_in_a_row(strokes))
+}
+
+pub spec fn is_first_bite(bite: Int?, flaps: [Flap], food: Food) -> Bool {
+  match bite {
+    some(first) => 0 <= first < flaps.size
+      and food.is_in_reach(flaps[first].pose.at)
+      and every at in 0..first { not food.is_in_reach(flaps[at].pose.at) }
+    none => every flap in flaps { not food.is_in_reach(flap.pose.at) }
+  }
 }
 
 pub fn Dive.new(number: CanyonNumber) -> Dive { Dive { canyon: Canyon(number), strokes: [] } }
@@ -51,13 +82,30 @@ pub fn Dive.catches(self) -> Int { @strokes.count(stroke => stroke.bite is not n
 // that food will have drifted to.
 pub fn Dive.food(self, further_misses: Int = 0) -> Food? {
   claim (result is none) == @is_finished()
+  claim if further_misses == 0 and result is some(food) { is_food_after(food, @strokes, @canyon) }
 
   prey = try Prey.all.get(@catches())
+  proof chases_are_misses(@strokes, prey)
   misses = @strokes.count(stroke => stroke.food.prey == prey)
   Food { prey, at: prey.position(@canyon, misses + further_misses) }
 }
 
-pub fn Dive.is_finished(self) -> Bool { @catches() >= Prey.all.size }
+// The words that have chased an uneaten course are those since the latest catch, if it's the next.
+proof fn chases_are_misses(strokes: [Stroke], prey: Prey) {
+  require every turn, stroke in strokes { Int(stroke.food.prey) == courses_eaten(strokes[..turn]) }
+  require Int(prey) >= courses_eaten(strokes)
+
+  claim strokes.count(stroke => stroke.food.prey == prey)
+    == if Int(prey) == courses_eaten(strokes) { misses_in_a_row(strokes) } else { 0 }
+
+  if strokes.size > 0 { chases_are_misses(strokes[..strokes.size - 1], prey) }
+}
+
+pub fn Dive.is_finished(self) -> Bool {
+  claim result == (courses_eaten(@strokes) == 8)
+
+  @catches() >= Prey.all.size
+}
 
 pub fn Dive.has_used(self, word: Str) -> Bool {
   claim result == any stroke in @strokes { stroke.word == word }
@@ -87,6 +135,7 @@ pub fn Dive.refusal(self, word: Str, vocabulary: [Text]) -> Refusal? {
 pub fn Dive.play(edit self, word: Str, layout: Layout, vocabulary: [Text]) {
   claim succeeds == (vocabulary.has(word) and not old @has_used(word) and not old @is_finished())
   claim if fails { identical(self, old self) }
+  claim @canyon == old @canyon
 
   // An accepted word is added after the others, and swims exactly as it was previewed.
   claim if succeeds { @strokes.size == old @strokes.size + 1 }
@@ -103,6 +152,9 @@ pub fn Dive.play(edit self, word: Str, layout: Layout, vocabulary: [Text]) {
     @catches() == old @catches() + (if succeeds and promised { 1 } else { 0 })
   }
 
+  // Food that's missed drifts to where its arrow pointed.
+  claim if succeeds and @catches() == old @catches() { @food() == old @food(further_misses: 1) }
+
   if @refusal(word, vocabulary) is some(reason) { fail reason }
   food = @food() else fail Refusal.finished
   flaps = @preview(word, layout)
@@ -113,6 +165,7 @@ pub fn Dive.play(edit self, word: Str, layout: Layout, vocabulary: [Text]) {
 // Any flap can catch the food, and the rest of the word is still swum.
 fn first_bite(flaps: [Flap], food: Food) -> Int? {
   claim (result is not none) == any flap in flaps { food.is_in_reach(flap.pose.at) }
+  claim is_first_bite(result, flaps, food)
 
   flaps.find_where(flap => food.is_in_reach(flap.pose.at))
 }

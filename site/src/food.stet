@@ -16,6 +16,13 @@ pub table Prey  | label: Str      | reach: Int {
   copepod       | "copepod"       | 48
 }
 
+// The rings shrink as the dive goes down.
+claim every earlier: Prey {
+  every later: Prey {
+    if Int(earlier) < Int(later) { 0 < later.reach < earlier.reach }
+  }
+}
+
 const depth_between_courses = 310
 const eddy_half_width = 110.0
 const eddy_half_height = 55.0
@@ -41,5 +48,9 @@ pub fn Prey.position(self, canyon: Canyon, misses: Int) -> Point {
 pub data Food { prey: Prey, at: Point }
 
 pub fn Food.is_in_reach(self, point: Point) -> Bool {
+  spec across = point.x - @at.x
+  spec down = point.y - @at.y
+  claim result == (across * across + down * down <= @prey.reach * @prey.reach)
+
   point.squared_distance(@at) <= @prey.reach * @prey.reach
 }
