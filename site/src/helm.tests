@@ -1,5 +1,7 @@
-import test_tabs
+import test_tabs { css }
 import ./helpers { enter, open_canyon, text_of }
+import ./keyboard { Layout }
+import ./model { Model }
 import ./vocabulary
 
 with test_tabs
@@ -41,4 +43,37 @@ test "the hint is the word that ends nearest the food, on the chosen layout" {
   tab.type("Keyboard layout", "Dvorak")
   tab.press_in("Your word", "?")
   expect tab.value("Your word") == vocabulary.words.min_by(word => plain_miss(word, "pyaoeuiqjkx"))
+}
+
+// No swim is waited for, so each hint has to start from where the queued words will end.
+test "the hint is still the nearest after turns, drifts, bounces, catches and a reload" {
+  set_time_limit(180s)
+  tab = open_canyon()
+  var plain = Model(7)
+  turns: List<(Text?, Layout)> = [
+    ("sweaters", :qwerty),
+    ("moon", :qwerty),
+    ("authentic", :qwerty),
+    (none, :dvorak),
+    ("island", :azerty),
+    (none, :colemak),
+    (none, :qwertz),
+  ]
+
+  for (chosen, layout) in turns {
+    tab.type("Keyboard layout", layout.label)
+    if layout == :colemak { tab.reload() }
+    tab.click("Hint")
+    expect tab.value("Your word") == plain.hint(layout, vocabulary.words)
+
+    word = chosen else tab.value("Your word")
+    enter(tab, word)
+    expect plain.play(word, layout)
+  }
+
+  expect plain.has_bounced(:mouth)
+  expect plain.has_bounced(:left_wall) or plain.has_bounced(:right_wall)
+  expect plain.eaten > 0
+  tab.reload()
+  expect tab.texts(css("dd")) == ["{plain.octopus().y.with_commas()} m", "7", "{plain.eaten} of 8"]
 }
