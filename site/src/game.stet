@@ -7,10 +7,9 @@ import ./dive { Dive }
 import ./hint
 import ./keyboard { Layout }
 import ./logbook { Records, SavedDive, Settings }
-import ./playback
+import ./playback { Playhead }
 import ./vocabulary
 
-const flap_milliseconds = 200.0
 const longest_draft = 16
 
 // Each tab has a dive of its own, so two can't overwrite each other's words.
@@ -31,13 +30,12 @@ pub var was_refused = false
 var hinted_turns = Set.of(opening_dive().hinted_turns)
 pub live hints_taken = @hinted_turns.size
 
-// How many of the dive's flaps the picture has shown, including a part of the current one.
-pub var swum = F64(playback.all_flaps(@dive).size)
+pub var playhead = Playhead(playback.all_flaps(@dive).size)
 
 pub var shows_ribbon = @dive.is_finished()
 
 pub live flaps = playback.all_flaps(@dive)
-pub live flaps_done = @swum.floor().to_int_clamped(0, @flaps.size)
+pub live flaps_done = @playhead.flaps_done
 pub live is_swimming = @flaps_done < @flaps.size
 pub live meal = playback.meal(@dive, @flaps_done)
 
@@ -61,7 +59,7 @@ fn save_dive() { @saved_dive.set(SavedDive.from(@dive, @hinted_turns.keys())) }
 pub fn start_dive(number: CanyonNumber) {
   @dive = Dive(number)
   @hinted_turns = Set<Int>()
-  @swum = 0.0
+  @playhead = Playhead(0)
   @shows_ribbon = false
   set_draft("")
   save_dive()
@@ -74,9 +72,7 @@ task swim_along {
   var last_frame = await Window.next_frame()
   loop {
     now = await Window.next_frame()
-
-    // However long a frame takes, as in a hidden tab, no flap is skipped.
-    @swum = min(@swum + min((now - last_frame) / flap_milliseconds, 1.0), F64(@flaps.size))
+    @playhead.advance(now - last_frame, @flaps.size)
     last_frame = now
   }
 }
@@ -96,7 +92,7 @@ pub fn keep_swimming() { @shows_ribbon = false }
 pub fn choose_layout(chosen: Layout) {
   @layout = chosen
   @settings.change(it => it.layout = chosen)
-  @swum = F64(@flaps.size)
+  @playhead = Playhead(@flaps.size)
 }
 
 pub fn toggle_mute() { @settings.change(it => it.is_muted = not it.is_muted) }

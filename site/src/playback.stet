@@ -5,17 +5,40 @@ import ./food { Food }
 import ./swim { Flap }
 import ./vector { Vector }
 
+const flap_milliseconds = 200.0
+
+// How many flaps the picture has finished, and how far it is through the next.
+pub type Playhead { pub readonly flaps_done: Size, pub readonly phase: F64 }
+
+pub fn Playhead.new(flaps_done: Size) -> Playhead {
+  claim result.flaps_done == flaps_done and result.phase == 0.0
+
+  Playhead { flaps_done, phase: 0.0 }
+}
+
+// Moves on by one frame, in a dive that has `flap_count` flaps.
+pub fn Playhead.advance(edit self, milliseconds: F64, flap_count: Size) {
+  // However long a frame takes, as in a hidden tab, no flap is skipped, repeated or made up.
+  claim old @flaps_done <= @flaps_done <= old @flaps_done + 1
+  claim if old @flaps_done >= flap_count { @flaps_done == old @flaps_done }
+
+  if @flaps_done >= flap_count { return }
+  @phase += min(milliseconds / flap_milliseconds, 1.0)
+  if @phase < 1.0 { return }
+  @flaps_done += 1
+  @phase = if @flaps_done == flap_count { 0.0 } else { @phase - 1.0 }
+}
+
 // `angle` is the heading in radians. `flap` is the one under way, and `phase` goes from 0 to 1 in
 // it.
 pub data Swimmer { position: Vector, angle: F64, flap: Flap?, phase: F64 }
 
 pub fn all_flaps(dive: Dive) -> List<Flap> { dive.strokes.flat_map(stroke => stroke.flaps) }
 
-pub fn swimmer(flaps: [Flap], swum: F64) -> Swimmer {
-  done = swum.floor().to_int_clamped(0, flaps.size)
+pub fn swimmer(flaps: [Flap], playhead: Playhead) -> Swimmer {
+  (done, phase) = (playhead.flaps_done, playhead.phase)
   from = swim.end_of(flaps[..done], swim.start)
   to = flaps.get(done)?.pose else from
-  phase = swum - F64(done)
   shortest_turn = (to.heading - from.heading + 180).floor_mod(360) - 180
   Swimmer {
     position: Vector.at(from.at).toward(Vector.at(to.at), phase),

@@ -34,7 +34,7 @@ fn animate(canvas: HTMLCanvasElement) {
 fn paint_frame(pen: Pen, edit motion: Motion, size: Vector, seconds: F64) {
   shown = Scene {
     dive: game.dive,
-    swimmer: playback.swimmer(game.flaps, game.swum),
+    swimmer: playback.swimmer(game.flaps, game.playhead),
     meal: game.meal,
     wake: @ribbon[..game.flaps_done],
     preview: game.preview,

@@ -2,7 +2,7 @@
 import browser
 import ../band
 import ../dive { Dive, Stroke }
-import ../playback
+import ../playback { Playhead }
 import ../poster_layout { Label, size }
 import ../vector { Vector }
 import ./brush { Pen, abyss, fin_color, foam }
@@ -32,7 +32,7 @@ fn paint_dive(pen: Pen, dive: Dive) {
 
   // The octopus is a little past the end of the ribbon, where it hides no letter.
   flaps = playback.all_flaps(dive)
-  var swimmer = playback.swimmer(flaps, F64(flaps.size))
+  var swimmer = playback.swimmer(flaps, Playhead(flaps.size))
   swimmer.position += Vector.along(swimmer.angle) * 105.0
   octopus.paint(pen, swimmer, 0.0)
 
