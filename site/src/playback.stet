@@ -1,7 +1,8 @@
 // A word is settled as soon as it's accepted, and the picture then catches up a flap at a time.
 // These functions say what shows once some number of the dive's flaps have been swum.
-import ./dive { Dive }
+import ./dive { Dive, Stroke }
 import ./food { Food }
+import ./keyboard { Side }
 import ./swim { Flap }
 import ./vector { Vector }
 
@@ -33,9 +34,31 @@ pub fn Playhead.advance(edit self, milliseconds: F64, flap_count: Size) {
 // it.
 pub data Swimmer { position: Vector, angle: F64, flap: Flap?, phase: F64 }
 
-pub fn all_flaps(dive: Dive) -> List<Flap> { dive.strokes.flat_map(stroke => stroke.flaps) }
+// Each letter of a dive's words, in order, with its side on the layout that its word was played on.
+pub spec fn keys_typed(strokes: [Stroke]) -> [(u8, Side)] {
+  strokes.flat_map(
+    stroke => stroke.word.bytes.map(letter => (letter, stroke.layout.side_of(letter)))
+  )
+}
+
+pub spec fn flaps_in(strokes: [Stroke]) -> Int { strokes.sum(stroke => stroke.flaps.size) }
+
+// The flaps that the page shows, sounds and counts.
+pub fn all_flaps(dive: Dive) -> List<Flap> {
+  claim result.map(flap => (flap.letter, flap.side)) == keys_typed(dive.strokes)
+
+  // They're the dive's own flaps, so each also ends where it was previewed.
+  claim result.size == flaps_in(dive.strokes)
+  claim every turn, stroke in dive.strokes {
+    every at, flap in stroke.flaps { result.get(flaps_in(dive.strokes[..turn]) + at) == flap }
+  }
+
+  dive.strokes.flat_map(stroke => stroke.flaps)
+}
 
 pub fn swimmer(flaps: [Flap], playhead: Playhead) -> Swimmer {
+  claim result.flap == flaps.get(playhead.flaps_done)
+
   (done, phase) = (playhead.flaps_done, playhead.phase)
   from = swim.end_of(flaps[..done], swim.start)
   to = flaps.get(done)?.pose else from
