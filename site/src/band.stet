@@ -24,11 +24,24 @@ pub fn Piece.edge(self, way: F64) -> List<Vector> {
 
 pub fn Piece.outline(self) -> List<Vector> { @edge(1.0) + @edge(-1.0).reversed() }
 
+pub spec fn keys_of(ribbon: [Piece]) -> [(u8, Side)] {
+  ribbon.map(piece => (piece.letter, piece.side))
+}
+
 pub fn pieces(dive: Dive) -> List<Piece> {
+  // The ribbon spells every word of the dive once, in order, with each letter on its own side.
+  claim keys_of(result) == playback.keys_typed(dive.strokes)
+
   route = route_of(dive)
   var found = List<Piece>()
-  for stroke in dive.strokes {
+  for turn, stroke in dive.strokes {
+    invariant keys_of(found) == playback.keys_typed(dive.strokes[..turn])
+
+    spec earlier = keys_of(found)
+    spec word = stroke.word.bytes.map(letter => (letter, stroke.layout.side_of(letter)))
     for at, flap in stroke.flaps {
+      invariant keys_of(found) == earlier + word[..at]
+
       corner = route[found.size..found.size + 3]
       rungs = List.filled_by(rungs_in_piece + 1, step => {
         share = F64(step) / F64(rungs_in_piece)

@@ -29,6 +29,9 @@ pub fn camera_for(dive: Dive) -> Camera {
 // The words go in pairs, one to each margin, so that neither's line crosses the other's stretch of
 // the ribbon. Each is as level with its own stretch as its neighbors allow.
 pub fn labels(dive: Dive) -> List<Label> {
+  // Every word of the dive has exactly one label, and there are no others.
+  claim is_permutation(result.map(label => label.stroke), range_list(0, dive.strokes.size))
+
   lens = camera_for(dive)
   middles = dive.strokes.map(stroke => stroke.flaps[stroke.flaps.size / 2].pose.at)
   level = List.filled_by(middles.size, stroke => {
@@ -39,11 +42,22 @@ pub fn labels(dive: Dive) -> List<Label> {
     Label { stroke, margin, y: anchor.y, line_height: roomy_line, anchor }
   })
 
-  Side.all.flat_map(margin => spread(level.filter(label => label.margin == margin)))
+  left = level.filter(label => label.margin == :left)
+  right = level.filter(label => label.margin == :right)
+  prove level.map(label => label.stroke) == range_list(0, dive.strokes.size)
+  proof permutation_partition(
+    level,
+    label => label.margin == :left,
+    label => label.margin == :right,
+  )
+  proof permutation_map(left + right, level, label => label.stroke)
+  spread(left) + spread(right)
 }
 
 // Moves each label below the one before it, while leaving room on the poster for those after it.
 fn spread(level: [Label]) -> List<Label> {
+  claim is_permutation(result.map(label => label.stroke), level.map(label => label.stroke))
+
   line_height = min(roomy_line, (bottom - top) / F64(max(level.size, 1)))
   var column = level.sorted_by(label => label.y), next_free = top
   count = column.size
