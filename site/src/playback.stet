@@ -1,6 +1,6 @@
 // A word is settled as soon as it's accepted, and the picture then catches up a flap at a time.
 // These functions say what shows once some number of the dive's flaps have been swum.
-import ./dive { Dive, Stroke }
+import ./dive { Dive, Stroke, courses_eaten }
 import ./food { Food }
 import ./keyboard { Side }
 import ./swim { Flap }
@@ -75,8 +75,32 @@ pub fn swimmer(flaps: [Flap], playhead: Playhead) -> Swimmer {
 pub data Meal { catches: Int, food: Food? }
 
 pub fn meal(dive: Dive, flaps_done: Int) -> Meal {
+  // While a word is swum, its own food shows, and is counted when the flap that catches it ends.
+  claim every turn, stroke in dive.strokes {
+    swum = flaps_done - flaps_in(dive.strokes[..turn])
+    eaten = courses_eaten(dive.strokes[..turn])
+    if 0 <= swum < stroke.flaps.size {
+      if stroke.bite is some(bite) and swum > bite {
+        result.catches == eaten + 1 and result.food is none
+      } else {
+        result.catches == eaten and result.food == stroke.food
+      }
+    }
+  }
+
+  // At rest, the food that shows is the one that the preview and the hint aim at.
+  claim if flaps_done >= flaps_in(dive.strokes) {
+    result.catches == courses_eaten(dive.strokes) and result.food == dive.food()
+  }
+
   var catches = 0, remaining = flaps_done
-  for stroke in dive.strokes {
+  for turn, stroke in dive.strokes {
+    invariant catches == courses_eaten(dive.strokes[..turn])
+    invariant remaining == flaps_done - flaps_in(dive.strokes[..turn])
+    invariant every past in 0..turn {
+      flaps_done >= flaps_in(dive.strokes[..past]) + dive.strokes[past].flaps.size
+    }
+
     is_caught = stroke.bite is some(bite) and bite < remaining
     if is_caught { catches += 1 }
     if remaining < stroke.flaps.size {
