@@ -62,7 +62,11 @@ pub spec fn is_first_bite(bite: Int?, flaps: [Flap], food: Food) -> Bool {
   }
 }
 
-pub fn Dive.new(number: CanyonNumber) -> Dive { Dive { canyon: Canyon(number), strokes: [] } }
+pub fn Dive.new(number: CanyonNumber) -> Dive {
+  claim result.canyon.number == number and result.strokes.is_empty()
+
+  Dive { canyon: Canyon(number), strokes: [] }
+}
 
 pub fn Dive.pose(self) -> Pose {
   claim result == pose_after(@strokes)

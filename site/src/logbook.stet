@@ -26,6 +26,15 @@ pub fn SavedDive.from(dive: Dive, hinted_turns: [Int]) -> SavedDive {
 
 // This stops at a word that's refused, since those after it would start from the wrong place.
 pub fn SavedDive.replay(self, vocabulary: [Text]) -> Dive {
+  claim result.canyon.number == @canyon
+  claim every turn, stroke in result.strokes {
+    @words.get(turn) is some(saved) and stroke.word == saved.word and stroke.layout == saved.layout
+  }
+
+  claim if @words.get(result.strokes.size) is some(left_out) {
+    result.refusal(left_out.word, vocabulary) is not none
+  }
+
   var dive = Dive(@canyon)
   for saved in @words {
     dive.play(saved.word, saved.layout, vocabulary) catch _ { break }
