@@ -22,6 +22,8 @@ test "the ribbon and all its labels fit on the poster, however long the dive" {
   placed = labels(dive)
   expect placed.map(label => label.stroke).sorted() == List.filled_by(word_count, at => at)
   for at, label in placed {
+    own_flaps = dive.strokes[label.stroke].flaps
+    expect own_flaps.any(flap => lens.pixel_of(Vector.at(flap.pose.at)) == label.anchor)
     expect top <= label.y <= bottom
     for other in placed[..at].filter(other => other.margin == label.margin) {
       expect label.y - other.y > label.line_height - 0.001

@@ -1,6 +1,7 @@
-import test_tabs { becomes_true, css, wait }
+import test_tabs { BrowserTab, TestColor, becomes_true, css, wait }
 import ./band
 import ./helpers { dive_after, enter, open_canyon, swim_words, tint, whole_dive }
+import ./vector { Vector }
 
 with test_tabs
 
@@ -59,6 +60,41 @@ test "the poster draws each letter in the color of its fin, and can be saved" {
   tab.click("Save picture")
   expect becomes_true(10s, () => tab.downloads().size == 1)
   expect tab.downloads()[0].name == "canyon-7.png" and tab.downloads()[0].body[1..4] == "PNG".bytes
+}
+
+// The colors along a level line, which is measured in the poster's own pixels.
+fn colors_along(tab: BrowserTab, from: Vector, length: Int) -> List<TestColor> {
+  shrink = tab.bounding_box(css("#poster")).width / poster_layout.size.x
+  List.filled_by(length / 2, step => {
+    tab.color_at(css("#poster"), (from.x + F64(step * 2)) * shrink, from.y * shrink)
+  })
+}
+
+test "the poster has a letter on each piece of the ribbon, and each word's colors in a margin" {
+  set_time_limit(120s)
+  tab = open_canyon()
+  for word in ["hockey", "anthem", "water"] { enter(tab, word) }
+  tab.click("Ribbon")
+
+  dive = dive_after("hockey anthem water")
+  for piece in band.pieces(dive) {
+    center = poster_layout.camera_for(dive).pixel_of(piece.center())
+    colors = colors_along(tab, center - Vector(14.0, 0.0), 28)
+    expect colors.any(color => color.r > 235 and color.g > 235 and color.b > 235)
+  }
+
+  // Neighboring letters of one color count as one stripe.
+  stripes = poster_layout.labels(dive).sorted_by(label => label.stroke).map(label => {
+    left = if label.margin == :left { 36.0 } else { poster_layout.size.x - 156.0 }
+    var seen = List<Text>()
+    for color in colors_along(tab, Vector(left, label.y), 120).map(tint) {
+      if color != "dark" and seen.last() != color { seen.push(color) }
+    }
+
+    seen.join(" ")
+  })
+
+  expect stripes == ["aqua coral aqua coral aqua", "coral aqua coral aqua coral aqua", "coral"]
 }
 
 test "a word is listed with the sides that it was played on" {

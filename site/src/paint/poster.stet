@@ -14,6 +14,13 @@ import ./scenery
 const inset = 40.0
 
 pub fn paint(pen: Pen, dive: Dive, caption: Str) {
+  // Each word is written once, at its own label.
+  claim paint_label.calls.size == dive.strokes.size
+  claim before paint_label(_, label, stroke) {
+    poster_layout.labels(dive).get(paint_label.calls.size)?.stroke == label.stroke
+      and dive.strokes.get(label.stroke) == stroke
+  }
+
   camera = poster_layout.camera_for(dive)
   scenery.paint(pen, camera, dive.canyon, 0.0)
 
@@ -27,6 +34,9 @@ pub fn paint(pen: Pen, dive: Dive, caption: Str) {
 }
 
 fn paint_dive(pen: Pen, dive: Dive) {
+  claim ribbon.paint.calls.size == 1
+  claim before ribbon.paint(_, drawn) { band.keys_of(drawn) == playback.keys_typed(dive.strokes) }
+
   pieces = band.pieces(dive)
   ribbon.paint_glow(pen, pieces)
 

@@ -20,6 +20,11 @@ pub fn paint_glow(pen: Pen, pieces: [Piece]) {
 // Where the ribbon crosses itself, the later part lies on top. Each letter waits for the piece
 // after its own, which could otherwise cover a corner of it.
 pub fn paint(pen: Pen, pieces: [Piece]) {
+  claim brush.letter.calls.size == pieces.size
+  claim before brush.letter(_, letter, _, _, _) {
+    pieces.get(brush.letter.calls.size)?.letter == letter
+  }
+
   for at in 0..=pieces.size {
     if pieces.get(at) is some(piece) { paint_silk(pen, piece) }
     if pieces.get(at - 1) is some(piece) {
