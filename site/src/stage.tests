@@ -63,6 +63,31 @@ test "halfway through a left-hand letter, the left fin is down and the right is 
   expect tint_at(tab, view, 41.0, -37.0) == "aqua" and tint_at(tab, view, 50.0, 3.0) == "dark"
 }
 
+test "each letter of two queued words is seen to beat its own fin, in turn and in its place" {
+  set_time_limit(120s)
+  tab = open_still_canyon()
+  tab.set_frame_rate(10)
+  enter(tab, "to")
+  enter(tab, "it")
+
+  // Halfway through each flap: the octopus's place and heading, the krill's place, and what shows
+  // where the left and the right fin would be if they were down.
+  halfway = [
+    (Vector(-4.0, 23.5), -5.0, Vector(151.0, 300.0), "coral dark"),
+    (Vector(-8.0, 71.0), -5.0, Vector(151.0, 300.0), "dark aqua"),
+    (Vector(-4.0, 118.5), 5.0, Vector(157.0, 330.0), "dark aqua"),
+    (Vector(0.0, 166.0), 5.0, Vector(157.0, 330.0), "coral dark"),
+  ]
+
+  for (octopus, degrees, krill, lowered) in halfway {
+    (view, ahead) = (octopus.toward(krill, 0.5), Vector.along(degrees.to_radians()))
+    fins = [45.0, -45.0].map(left => octopus + ahead.turned() * left - ahead * 25.0)
+    expect becomes_true(400ms, () => {
+      fins.map(fin => tint_at(tab, (view.x, view.y), fin.x, fin.y)).join(" ") == lowered
+    })
+  }
+}
+
 test "the preview follows a change of layout" {
   tab = open_still_canyon()
   tab.type("Your word", "water")
