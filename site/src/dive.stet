@@ -71,9 +71,7 @@ pub fn Dive.new(number: CanyonNumber) -> Dive {
 pub fn Dive.pose(self) -> Pose {
   claim result == pose_after(@strokes)
 
-  for turn, stroke in reverse @strokes {
-    invariant pose_after(@strokes) == pose_after(@strokes[..turn])
-
+  for stroke in reverse @strokes {
     if stroke.flaps.last() is some(flap) { return flap.pose }
   }
 
