@@ -1,15 +1,18 @@
-import test_tabs { BrowserTab, becomes_true, css, wait }
+import test_tabs { BrowserTab, TestColor, becomes_true, css, wait }
 import ./helpers { dive_after, enter, open_canyon, swim_words, tint }
 
 with test_tabs
 
-// Names the color that's drawn at a place in the canyon, when the view is 600 m high and centered
-// on `center`.
-fn tint_at(tab: BrowserTab, center: (F64, F64), x: F64, y: F64) -> Text {
+// The color at a place in the canyon, when the view is 600 m high and centered on `center`.
+fn color_at(tab: BrowserTab, center: (F64, F64), x: F64, y: F64) -> TestColor {
   box = tab.bounding_box(css("#stage"))
   scale = box.height / 600.0
   across = box.width / 2.0 + (x - center.0) * scale
-  tint(tab.color_at(css("#stage"), across, box.height / 2.0 + (y - center.1) * scale))
+  tab.color_at(css("#stage"), across, box.height / 2.0 + (y - center.1) * scale)
+}
+
+fn tint_at(tab: BrowserTab, center: (F64, F64), x: F64, y: F64) -> Text {
+  tint(color_at(tab, center, x, y))
 }
 
 // The view starts halfway between the octopus at (0, 0) and the krill at (151, 300).
@@ -50,6 +53,33 @@ test "the octopus ends where the preview did, and the food drifts" {
   expect tint_at(tab, view, 24.0 + 40.0, 285.0 - 64.0) == "aqua"
   expect tint_at(tab, view, krill.x, krill.y - 7.0) == "gold"
   expect tint_at(tab, view, 151.0, 293.0) != "gold"
+}
+
+// The krill's eddy goes from (179, 272), through (151, 300), to (157, 330).
+test "the arrow ends where the food will drift to, and not where it came from" {
+  tab = open_still_canyon()
+  expect color_at(tab, first_view, 157.0, 330.0).r > 150
+  expect color_at(tab, first_view, 179.0, 272.0).r < 100
+}
+
+test "the wake has a letter for each flap, but only once it's been swum" {
+  tab = open_still_canyon()
+  enter(tab, "island")
+  wait(400ms)
+
+  // The octopus has made one flap, to (8, 47).
+  expect wake_seen(tab, (79.5, 173.5)) == ""
+  wait(2s)
+  expect wake_seen(tab, (90.5, 307.5)) == "aqua coral"
+}
+
+// The colors of ISLAND's L and A, which the octopus hides at neither end of the word.
+fn wake_seen(tab: BrowserTab, view: (F64, F64)) -> Text {
+  letters = [142.0, 190.0].filter_map(y => {
+    List.filled_by(20, x => tint_at(tab, view, F64(x + 6), y)).first_where(name => name != "dark")
+  })
+
+  letters.join(" ")
 }
 
 test "halfway through a left-hand letter, the left fin is down and the right is still up" {
