@@ -23,6 +23,13 @@ pub fn Playhead.advance(edit self, milliseconds: F64, flap_count: Size) {
   claim old @flaps_done <= @flaps_done <= old @flaps_done + 1
   claim if old @flaps_done >= flap_count { @flaps_done == old @flaps_done }
 
+  // Nor does it stall: a frame as long as a flap finishes one.
+  claim if old @flaps_done < flap_count
+      and old @phase >= 0.0
+      and milliseconds >= flap_milliseconds {
+    @flaps_done == old @flaps_done + 1
+  }
+
   if @flaps_done >= flap_count { return }
   @phase += min(milliseconds / flap_milliseconds, 1.0)
   if @phase < 1.0 { return }

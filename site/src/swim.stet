@@ -60,6 +60,14 @@ pub fn end_of(flaps: [Flap], from: Pose) -> Pose {
 }
 
 fn after_flap(canyon: Canyon, from: Pose, side: Side, beat: Beat) -> Pose {
+  spec degrees = if beat == :spin { 30 } else { 10 }
+  spec turned = if side == :left { from.heading - degrees } else { from.heading + degrees }
+
+  // A flap turns toward its own fin, and a bounce can only mirror that.
+  claim any course in [turned, -turned, 180 - turned, turned - 180] {
+    result.heading == course.floor_mod(360)
+  }
+
   turn = if side == :left { -beat.degrees } else { beat.degrees }
   advance(canyon, from.at, from.heading + turn, beat.meters)
 }
