@@ -67,13 +67,14 @@ test "the wake has a letter for each flap, but only once it's been swum" {
   enter(tab, "island")
   wait(400ms)
 
-  // The octopus has made one flap, to (8, 47).
-  expect wake_seen(tab, (79.5, 173.5)) == ""
+  // The octopus has made two flaps, to (8, 95). Finding the krill shows that this is the view.
+  expect tint_at(tab, (79.5, 197.5), 151.0, 293.0) == "gold"
+  expect wake_seen(tab, (79.5, 197.5)) == ""
   wait(2s)
   expect wake_seen(tab, (90.5, 307.5)) == "aqua coral"
 }
 
-// The colors of ISLAND's L and A, which the octopus hides at neither end of the word.
+// The colors of ISLAND's L and A, if they're in the wake.
 fn wake_seen(tab: BrowserTab, view: (F64, F64)) -> Text {
   letters = [142.0, 190.0].filter_map(y => {
     List.filled_by(20, x => tint_at(tab, view, F64(x + 6), y)).first_where(name => name != "dark")
