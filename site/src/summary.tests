@@ -58,10 +58,10 @@ test "the poster draws each letter in the color of its fin, and can be saved" {
 
   expect tints.join(" ") == "aqua aqua coral aqua coral aqua coral aqua coral aqua coral aqua"
 
-  // Chromium encodes the picture in real time, while the page's clock skips ahead. On a busy
-  // machine, that clock has gone on for up to 40 s meanwhile.
+  // Chromium encodes the picture in real time, while the page's clock skips ahead, so one long wait
+  // is over at once. Each of these short ones takes a few real milliseconds.
   tab.click("Save picture")
-  expect becomes_true(5m, () => tab.downloads().size == 1)
+  expect any _ in 0..20_000 { becomes_true(10s, () => tab.downloads().size == 1) }
   expect tab.downloads()[0].name == "canyon-7.png" and tab.downloads()[0].body[1..4] == "PNG".bytes
 }
 
