@@ -1,4 +1,4 @@
-import ../helpers { dive_after }
+import ../helpers { dive_after, whole_dive }
 import ../playback { Playhead }
 
 // Shows one frame, in which this many of the dive's flaps have been swum.
@@ -27,4 +27,35 @@ test "a catch by a word's last flap sparks where the food was" {
   var motion = Motion()
   for flaps_done in 0..=6 { watch(edit motion, dive_after("hockey"), flaps_done) }
   expect motion.last_catch?.at == Vector(151.0, 300.0)
+}
+
+// Each catch of a dive, as the number of flaps that it took, and the food's place.
+fn catches_of(dive: Dive) -> List<(Int, Vector)> {
+  var catches = List<(Int, Vector)>(), flaps_before = 0
+  for stroke in dive.strokes {
+    if stroke.bite is some(bite) {
+      catches.push((flaps_before + bite + 1, Vector.at(stroke.food.at)))
+    }
+
+    flaps_before += stroke.flaps.size
+  }
+
+  catches
+}
+
+// A frame may show the same flap again, or be many flaps on, as after a change of layout.
+test "sparks are only ever where food was caught since the picture started" (
+  start: u8,
+  strides: List<u8>,
+) {
+  dive = dive_after(whole_dive)
+  flap_count = playback.all_flaps(dive).size
+  joined = Int(start) % (flap_count + 1)
+  var motion = Motion(), flaps_done = joined
+  for stride in [0] + strides.map(stride => Int(stride) % 12) {
+    flaps_done = min(flaps_done + stride, flap_count)
+    watch(edit motion, dive, flaps_done)
+    latest = catches_of(dive).last_where(((flaps, _)) => joined < flaps <= flaps_done)
+    expect motion.last_catch?.at == latest.map(((_, place)) => place)
+  }
 }
