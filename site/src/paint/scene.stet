@@ -27,7 +27,7 @@ pub data Scene {
 pub type Motion {
   camera: Camera? = none,
   food_at: Vector? = none,
-  catches: Int = 0,
+  catches: Int? = none,
   last_catch: Catch? = none,
   time: F64 = 0.0,
 }
@@ -53,8 +53,10 @@ pub fn Motion.follow(edit self, scene: Scene, size: Vector, seconds: F64) {
     @food_at = (@food_at else Vector.at(food.at)).toward(Vector.at(food.at), share)
   }
 
-  if scene.meal.catches > @catches {
-    @last_catch = @food_at.map(at => Catch { at, time: @time })
+  // Catches from before the first frame are over, and get no sparks.
+  if @catches is some(seen) and scene.meal.catches > seen {
+    eaten = scene.dive.strokes.filter(stroke => stroke.bite is not none)[scene.meal.catches - 1]
+    @last_catch = Catch { at: Vector.at(eaten.food.at), time: @time }
     @food_at = scene.meal.food.map(food => Vector.at(food.at))
   }
 
