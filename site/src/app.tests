@@ -16,6 +16,12 @@ test "both screens fit a phone, whichever way it's held" {
   expect not tab.overflows_horizontally(css("html, .summary, section"))
 }
 
+test "Swim doesn't cover the Y key on an upright tablet" {
+  tab = open_canyon()
+  tab.resize(768, 1024)
+  expect not tab.bounding_box("Swim").overlaps(tab.bounding_box(css(".half button", text: "y")))
+}
+
 test "random clicks, keys and reloads break nothing" {
   set_time_limit(180s)
   tab = open_canyon()
