@@ -22,6 +22,21 @@ test "Swim doesn't cover the Y key on an upright tablet" {
   expect not tab.bounding_box("Swim").overlaps(tab.bounding_box(css(".half button", text: "y")))
 }
 
+test "no control covers another or sticks out sideways, whatever the window's size" {
+  set_time_limit(180s)
+  height = each(320, 520, 521, 1024)
+  tab = open_canyon()
+  bad_widths = List.filled_by(19, step => 321 + step * 40).filter(width => {
+    tab.resize(width, height)
+    boxes = tab.bounding_boxes(css("button, input, select"))
+    any at, box in boxes {
+      box.x < 0.0 or box.x + box.width > F64(width) or boxes[..at].any(other => other.overlaps(box))
+    }
+  })
+
+  expect bad_widths == []
+}
+
 test "random clicks, keys and reloads break nothing" {
   set_time_limit(180s)
   tab = open_canyon()
