@@ -1,6 +1,6 @@
 .helm {
   --key-gap: 4px;
-  --key-width: 2.4rem;
+  --key-width: clamp(1.5rem, (100vw - 30rem) / 10, 2.4rem);
   --key-height: 2.2rem;
 
   display: grid;
@@ -12,15 +12,28 @@
   border-top: 1px solid #1a2a4e;
 }
 
-.middle { display: grid; gap: 0.5rem }
-.tools { display: flex; gap: 0.4rem; justify-content: space-between; align-items: center }
+/* The keys narrow to leave the middle room, and after that its tools wrap. */
+.middle { display: grid; grid-template-columns: minmax(0, 1fr); gap: 0.5rem }
+
+.tools {
+  display: flex;
+  flex-wrap: wrap;
+  gap: 0.4rem;
+  justify-content: space-between;
+  align-items: center;
+}
+
+@media (max-width: 660px) {
+  .tools { gap: 0 }
+  .tools button:not(.icon) { padding-inline: 0.4rem }
+}
 
 p { margin: 0; min-height: 1.5em; text-align: center; color: #b9c8e6 }
 .on-target { color: var(--gold); font-weight: 600 }
 .refused { color: var(--coral) }
 
 /* On a phone the halves join, under the field. */
-@media (max-width: 760px) and (orientation: portrait) {
+@media (max-width: 760px) and (orientation: portrait), (max-width: 540px) {
   .helm {
     --key-width: min(3rem, (100vw - 58px) / 10);
     --key-height: 2.6rem;
@@ -34,8 +47,15 @@ p { margin: 0; min-height: 1.5em; text-align: center; color: #b9c8e6 }
   p { font-size: 0.85rem }
 }
 
-@media (max-height: 520px) and (orientation: landscape) {
-  .helm { --key-width: 1.7rem; --key-height: 2rem; column-gap: 0.5rem; padding: 0.25rem 0.5rem }
+@media (max-height: 520px) and (min-width: 541px) {
+  .helm {
+    --key-width: clamp(1.35rem, (100vw - 22.5rem) / 10, 1.7rem);
+    --key-height: 2rem;
+
+    column-gap: 0.5rem;
+    padding: 0.25rem 0.5rem;
+  }
+
   .middle { gap: 0.2rem }
   p { font-size: 0.8rem }
 }

@@ -29,14 +29,14 @@ button:hover { background: #ffffff26 }
 button span { letter-spacing: 0.1em }
 
 /* Where it would cover the octopus, the lesson goes under the canvas. */
-@media (max-width: 900px) and (min-height: 521px) {
+@media (max-width: 900px) and (min-height: 521px), (max-width: 540px) {
   aside { position: static; width: auto; gap: 0.4rem; padding: 0.5rem 8px; border: 0 }
   p { font-size: 0.8rem; text-align: center }
   .examples { grid-template-columns: repeat(3, 1fr) }
   button { flex-direction: column; gap: 0; padding: 0.2rem }
 }
 
-@media (max-height: 520px) {
+@media (max-height: 520px) and (min-width: 541px) {
   aside { top: 3.75rem; width: 14rem; gap: 0.3rem; padding: 0.5rem; font-size: 0.75rem }
   button { min-height: 0; padding-block: 0.1rem }
   .wide-only { display: none }
