@@ -1,4 +1,4 @@
-import test_tabs
+import test_tabs { css }
 import ./helpers { enter, open_canyon, text_of }
 
 with test_tabs
@@ -24,4 +24,12 @@ test "Enter and Space each play a word, and a refused one stays to be mended" {
   enter(tab, "MOON")
   expect tab.value("Your word") == "moon"
   expect tab.attribute("Your word", "aria-invalid") == "true"
+}
+
+test "Enter still plays the word after a click on the canyon" {
+  tab = open_canyon()
+  tab.type("Your word", "island")
+  tab.click(css("#stage"))
+  tab.press("enter")
+  expect text_of(tab, "#words") == "1"
 }
