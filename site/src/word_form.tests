@@ -33,3 +33,27 @@ test "Enter still plays the word after a click on the canyon" {
   tab.press("enter")
   expect text_of(tab, "#words") == "1"
 }
+
+test "each key does its job wherever the focus is, unless it presses the button that has it" {
+  set_time_limit(120s)
+  (clicked, is_button) = each(("Your word", false), (css("#stage"), false), ("Mute", true))
+  shift = each("", "shift+")
+  tab = open_canyon()
+
+  // A key, the word that it finds in the field, and what it leaves there.
+  for (key, typed, left) in [
+    ("s", "moon", "moons"),
+    ("backspace", "moon", "moo"),
+    ("escape", "moon", ""),
+    ("?", "moon", "illustrating"),
+    ("enter", "moon", if is_button { "moon" } else { "" }),
+    ("space", "water", if is_button { "water" } else { "" }),
+  ] {
+    tab.type("Your word", typed)
+    if clicked != "Your word" { tab.click(clicked) }
+    tab.press("{shift}{key}")
+    expect (key, tab.value("Your word")) == (key, left)
+  }
+
+  expect text_of(tab, "#words") == if is_button { "0" } else { "2" }
+}
