@@ -32,11 +32,7 @@ pub view Helm() {
         <button class="ghost" disabled={game.dive.strokes.is_empty()} on.click={game.show_ribbon()}>
           <Icon name={icons.spline}/>"Ribbon"
         </button>
-        <button
-          class="ghost icon"
-          aria-label="Delete a letter"
-          on.click={word_form.retype(game.draft.first_bytes(max(game.draft.size - 1, 0)))}
-        >
+        <button class="ghost icon" aria-label="Delete a letter" on.click={word_form.delete_letter()}>
           <Icon name={icons.delete}/>
         </button>
       </div>

@@ -14,18 +14,34 @@ pub fn offer_hint() {
   Window.focus("word")
 }
 
-// A letter belongs in the word, and a question mark asks for a hint, whichever control has the
-// focus.
+pub fn delete_letter() { retype(game.draft.first_bytes(max(game.draft.size - 1, 0))) }
+
+// The game's keys work whichever control has the focus, except that Enter and Space are its own.
 pub fn take_stray_key(event: KeyEvent) {
-  if event.ctrl or event.meta or event.alt { return }
-  if event.key.bytes is ['a'..='z' | 'A'..='Z'] {
+  if is_shortcut(event) { return }
+  match event.key {
+    "?" => offer_hint()
+    "Escape" => retype("")
+    "Backspace" => delete_letter()
+    "Enter" | " " if event.target_is_self => play()
+    typed if typed.bytes is ['a'..='z' | 'A'..='Z'] => retype("{game.draft}{typed}")
+    else => return
+  }
+
+  event.prevent_default()
+}
+
+// The field edits at its own caret, so it leaves the page only the keys that don't edit.
+fn take_field_key(event: KeyEvent) {
+  if event.key is "?" | "Escape" { return }
+  event.stop_propagation()
+  if event.key == " " and not is_shortcut(event) {
     event.prevent_default()
-    retype("{game.draft}{event.key}")
-  } else if event.key == "?" {
-    event.prevent_default()
-    offer_hint()
+    play()
   }
 }
+
+fn is_shortcut(event: KeyEvent) -> Bool { event.ctrl or event.meta or event.alt }
 
 fn play() {
   sound.wake()
@@ -47,9 +63,7 @@ pub view WordForm() {
         spellcheck="false"
         value={game.draft}
         on.input={game.set_draft(value)}
-        on.keydown={if event.key != "?" { event.stop_propagation() }}
-        on.keydown.space.prevent={play()}
-        on.keydown.escape={game.set_draft("")}
+        on.keydown={take_field_key(event)}
       />
 
       // A field has only one color, so its own letters are clear and these lie over them.
