@@ -62,3 +62,12 @@ test "letters reach the word while another control has the focus" {
   expect tab.value("Your word") == "do"
   expect keys(tab, ".fin-left button") == "qwertasdfgzxcvb"
 }
+
+test "a swim that the ribbon interrupts is seen afterward" {
+  tab = open_canyon()
+  enter(tab, "fin")
+  tab.click("Ribbon")
+  wait(2s)
+  tab.click("Keep swimming")
+  expect flaps_seen(tab) == "Lf Ri Rn"
+}
