@@ -1,4 +1,4 @@
-import test_tabs { BrowserTab, css, wait }
+import test_tabs { BrowserTab, becomes_true, css, wait }
 import ./helpers { enter, open_canyon, text_of }
 
 with test_tabs
@@ -70,4 +70,18 @@ test "a swim that the ribbon interrupts is seen afterward" {
   wait(2s)
   tab.click("Keep swimming")
   expect flaps_seen(tab) == "Lf Ri Rn"
+}
+
+test "a swim waits at whichever flap the ribbon is opened, even between queued words" {
+  set_time_limit(120s)
+  tab = open_canyon()
+  enter(tab, "fin")
+  enter(tab, "up")
+  for letter in "f i n u p".words() {
+    expect becomes_true(600ms, () => keys(tab, " .flapping") == letter)
+    tab.click("Ribbon")
+    wait(1s)
+    tab.click("Keep swimming")
+    expect keys(tab, " .flapping") == letter
+  }
 }
