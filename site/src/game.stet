@@ -66,8 +66,9 @@ pub fn start_dive(number: CanyonNumber) {
   router.replace("?canyon={number}")
 }
 
+// A swim waits while the ribbon hides it, so that each flap is seen.
 task swim_along {
-  run while @is_swimming
+  run while @is_swimming and not @shows_ribbon
 
   var last_frame = await Window.next_frame()
   loop {
