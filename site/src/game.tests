@@ -92,3 +92,13 @@ test "a reload doesn't wipe out a hint, even one that's taken just before the la
   expect tab.name_of(css("#poster")) == "Canyon 7 · 8 of 8 eaten · 13 words · 1 hint"
   expect tab.is_visible("Finish canyon 7 with no hints to set a record.")
 }
+
+test "a look at a friend's canyon doesn't lose the dive in this one" {
+  tab = open_canyon()
+  enter(tab, "island")
+  enter(tab, "water")
+  tab.visit("/?canyon=8")
+  enter(tab, "moon")
+  tab.visit("/?canyon=7")
+  expect text_of(tab, "#words") == "2"
+}
