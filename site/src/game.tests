@@ -1,3 +1,4 @@
+import random
 import test_tabs { css, wait }
 import ./helpers { enter, open_canyon, text_of, whole_dive }
 
@@ -101,4 +102,34 @@ test "a look at a friend's canyon doesn't lose the dive in this one" {
   enter(tab, "moon")
   tab.visit("/?canyon=7")
   expect text_of(tab, "#words") == "2"
+}
+
+test "no mix of links, reloads, Back and Forward loses a word that was played in the tab" {
+  set_time_limit(180s)
+  var rng = random.new(each(1, 2, 3))
+  tab = open_canyon()
+  var played = Map<Text, Int>(), pages_behind = 0, pages_ahead = 0
+  for word in "to it of an up we do me be go he us".words() {
+    enter(tab, word)
+    played.get_or_insert(text_of(tab, "hgroup p"), 0) += 1
+    match rng.below(5) {
+      0 => tab.reload()
+      1 | 2 if pages_behind > 0 => {
+        tab.back()
+        (pages_behind, pages_ahead) = (pages_behind - 1, pages_ahead + 1)
+      }
+      3 if pages_ahead > 0 => {
+        tab.forward()
+        (pages_behind, pages_ahead) = (pages_behind + 1, pages_ahead - 1)
+      }
+      else => {
+        tab.visit(["/", "/?canyon=7", "/?canyon=8"].filter(to => to != tab.address())[rng.below(2)])
+        (pages_behind, pages_ahead) = (pages_behind + 1, 0)
+      }
+    }
+
+    shown = text_of(tab, "hgroup p")
+    if tab.address().strip_prefix("/?canyon=") is some(asked) { expect shown == "Canyon {asked}" }
+    expect (shown, text_of(tab, "#words")) == (shown, "{played.get(shown) else 0}")
+  }
 }
