@@ -6,14 +6,18 @@ import ./canyon { CanyonNumber, canyon_of_the_day }
 import ./dive { Dive }
 import ./hint
 import ./keyboard { Layout }
-import ./logbook { Records, SavedDive, Settings }
+import ./logbook { Records, SavedDive, SavedDives, Settings }
 import ./playback { Playhead }
 import ./vocabulary
 
 const longest_draft = 16
 
-// Each tab has a dive of its own, so two can't overwrite each other's words.
-live saved_dive = storage.slot<SavedDive?>("dive", none, area: :session)
+// Each tab has dives of its own, so two can't overwrite each other's words. It keeps one for each
+// canyon, so that following a link doesn't either.
+live saved_dives =
+  storage.slot("dives", SavedDives {}, area: :session, on.outside_change: catch_up())
+
+live latest_dive = storage.slot<SavedDive?>("dive", none, area: :session)
 live settings = storage.slot("settings", Settings {})
 live records = storage.slot("records", Records {})
 
@@ -47,21 +51,41 @@ pub live completions = advice.completions(@dive, @draft)
 pub live is_muted = @settings.value.is_muted
 pub live record = @records.value.fewest_words.get(@dive.canyon.number)
 
-// The dive that this tab was in, unless the address asks for another canyon.
+// This tab's dive in the canyon that the address asks for, or else in the day's. If it has none in
+// the day's, it goes on with its latest, which may have begun before midnight.
 fn opening_dive() -> SavedDive {
   asked = CanyonNumber.of(router.query("canyon")?.to_int() else 0)
-  if @saved_dive.value is some(saved) and (asked is none or asked == saved.canyon) { return saved }
-  SavedDive { canyon: asked else canyon_of_the_day(Clock.now()) }
+  number = asked else canyon_of_the_day(Clock.now())
+  if @saved_dives.value.by_canyon.get(number) is some(saved) { return saved }
+  if @latest_dive.value is some(saved) and (asked is none or asked == saved.canyon) { return saved }
+  SavedDive { canyon: number }
 }
 
-fn save_dive() { @saved_dive.set(SavedDive.from(@dive, @hinted_turns.keys())) }
+fn save_dive() {
+  saved = SavedDive.from(@dive, @hinted_turns.keys())
+  @saved_dives.change(it => it.by_canyon[saved.canyon] = saved)
+  @latest_dive.set(saved)
+}
 
-pub fn start_dive(number: CanyonNumber) {
-  @dive = Dive(number)
-  @hinted_turns = Set<Int>()
-  @playhead = Playhead(0)
+fn load_dive(saved: SavedDive) {
+  @dive = saved.replay(vocabulary.words)
+  @hinted_turns = Set.of(saved.hinted_turns)
+  @playhead = Playhead(playback.all_flaps(@dive).size)
   @shows_ribbon = false
   set_draft("")
+}
+
+// Back can restore the page as it was left, though a later page has gone on with the same dive.
+fn catch_up() {
+  saved = @saved_dives.value.by_canyon.get(@dive.canyon.number) else return
+  if saved != SavedDive.from(@dive, @hinted_turns.keys()) { load_dive(saved) }
+}
+
+// This gives up the dive that's under way.
+pub fn start_dive(number: CanyonNumber) {
+  given_up = @dive.canyon.number
+  @saved_dives.change(it => _ = it.by_canyon.swap_remove(given_up))
+  load_dive(SavedDive { canyon: number })
   save_dive()
   router.replace("?canyon={number}")
 }

@@ -1,5 +1,5 @@
 import random
-import test_tabs { css, wait }
+import test_tabs { css, open_blank_tab, wait }
 import ./helpers { enter, open_canyon, text_of, whole_dive }
 
 with test_tabs
@@ -132,4 +132,19 @@ test "no mix of links, reloads, Back and Forward loses a word that was played in
     if tab.address().strip_prefix("/?canyon=") is some(asked) { expect shown == "Canyon {asked}" }
     expect (shown, text_of(tab, "#words")) == (shown, "{played.get(shown) else 0}")
   }
+}
+
+test "a dive that's given up for a new canyon doesn't come back" {
+  tab = open_canyon()
+  enter(tab, "island")
+  for button in ["Ribbon", "New canyon", "Leave"] { tab.click(button) }
+  tab.visit("/?canyon=7")
+  expect text_of(tab, "#words") == "0"
+}
+
+test "a tab that has only its latest dive, from yesterday's canyon, goes on with that" {
+  tab = open_blank_tab()
+  tab.store(:session, "dive", `{"canyon": 59, "words": [{"word": "moon", "layout": "qwerty"}]}`)
+  tab.visit(each("/", "/?canyon=59"))
+  expect text_of(tab, "hgroup p") == "Canyon 59" and text_of(tab, "#words") == "1"
 }

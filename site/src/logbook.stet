@@ -43,6 +43,10 @@ pub fn SavedDive.replay(self, vocabulary: [Text]) -> Dive {
   dive
 }
 
+// A tab's dives, by their canyons' numbers.
+pub data SavedDives { by_canyon: Map<Int, SavedDive> = Map() }
+pub SavedDives is Json
+
 // The fewest words that each canyon has been finished in, without a hint.
 pub data Records { fewest_words: Map<Int, Int> = Map() }
 pub Records is Json
