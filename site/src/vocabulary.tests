@@ -12,6 +12,20 @@ test "misspelled and made-up forms are left out" {
   }
 }
 
+test "words that the rules for endings get wrong are spelled out" {
+  for (right, wrong) in [
+    ("unplugged", "unpluged"),
+    ("unwrapping", "unwraping"),
+    ("unpinned", "unpined"),
+    ("dopiest", "dopeyest"),
+    ("epochs", "epoches"),
+  ] {
+    expect words.has(right) and not words.has(wrong)
+  }
+
+  expect words.has("programming")
+}
+
 test "the words are in order, with no repeats, and have only the letters a to z" {
   expect words.size > 10_000
   for at in 1..words.size { expect words[at - 1] < words[at] }
