@@ -26,6 +26,22 @@ test "words that the rules for endings get wrong are spelled out" {
   expect words.has("programming")
 }
 
+test "a verb with a prefix is spelled as the verb alone is" {
+  all_verbs = Set.of("{verbs} {irregular_verbs}".words().list().map(verb => Text(verb)))
+  var missing = List<Text>()
+  for verb in all_verbs {
+    for prefix in "be de dis mis out over pre re un under up".words() {
+      if not all_verbs.has("{prefix}{verb}") { continue }
+      for ending in ["s", "ing"] {
+        form = "{prefix}{stem(verb, ending)}{ending}"
+        if not words.has(form) { missing.push(form) }
+      }
+    }
+  }
+
+  expect missing == []
+}
+
 test "the words are in order, with no repeats, and have only the letters a to z" {
   expect words.size > 10_000
   for at in 1..words.size { expect words[at - 1] < words[at] }
