@@ -48,8 +48,9 @@ fn stem(base: Str, ending: Str) -> Text {
 }
 
 // A word with one vowel and then one last consonant doubles it, as "flap" does in "flapping".
+// So does its opposite, such as "unwrap".
 fn is_short_syllable(base: Str) -> Bool {
-  sounds = base.replace("qu", "q")
+  sounds = base.trim_prefix("un").replace("qu", "q")
   first_vowel = sounds.bytes.find_where(letter => "aeiou".has(letter))
   first_vowel == sounds.size - 2 and not ends_with_any(sounds, "a e i o u w x y")
 }

@@ -3,7 +3,7 @@ bony bossy bouncy brainy brash brave breezy brief bright briny brisk broad brown
 bushy busy calm catchy chatty cheap cheeky cheery cheesy chewy chilly choppy chubby chunky clammy
 classy clean clear clever close cloudy clumsy coarse cocky cold cool corny cosy cozy crabby crafty
 craggy cranky crazy creamy creepy crisp crispy crude cruel crunchy cuddly curly curt curvy cute
-daft dainty damp dandy dark deadly deaf dear deep deft dense dewy dim dingy dirty dizzy dopey dorky
+daft dainty damp dandy dark deadly deaf dear deep deft dense dewy dim dingy dirty dizzy dorky
 drab dreamy dreary droopy drowsy dry dull dusty early earthy easy edgy eerie empty faint fair fancy
 fast fat feisty few fierce filthy fine firm fishy fit fizzy flaky flashy flat flimsy floppy fluffy
 foamy foggy fond frail free fresh friendly frisky frosty frothy fruity full funky funny furry fussy

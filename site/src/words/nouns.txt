@@ -59,7 +59,7 @@ duel duet duke dumbo dumpling dune dungeon duo duty dwarf dynamo eagle ear earl 
 earthworm easel eclipse economy eddy edge edition editor eel effect effort egg eggplant ego eight
 elbow elder election elegy element elephant elevator elk elm ember emblem emerald emergency
 emission emotion emperor empire employee employer emu ending enemy energy engine engineer enigma
-entrance entry envelope environment epic episode epoch equation equator era eraser errand error
+entrance entry envelope environment epic episode equation equator era eraser errand error
 escalator essay estate eve evening event ewe exam example exception exhibition expectation
 expedition expense experiment expert explanation explorer explosion expression extension extra eye
 eyeball eyebrow eyelash eyelid fable fabric facet facility fact factor factory fad failure fairy

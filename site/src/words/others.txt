@@ -38,14 +38,17 @@ dazzling dead dealt dearth debris debut decaf december decent decor deeply deer 
 deft deli delicate delicately delicious delightful demo democracy dependent depot derby desperate
 desperately despite destiny deter deters dew dice did diet different differently difficult digital
 dignity dill dimly din ding dire directly dirt dismal distant distinct diverse divine do dodgy does
-doing dole dolphin domestic done dormant dorsal dote doth dough dour down downhill downpour
+doing dole dolphin domestic done dopey dopier dopiest dormant dorsal dote doth dough dour down
+downhill
+downpour
 downstairs downstream downtown downward downwards dramatic drank drat drawn dreadful dreamt dregs
 drew driven drove drunk dual dub dude due duet dug duly dummy durable during dusk dusky dwelt
 dynamic each eager eagerly earnest earth earthly easily east eastern eaten eave eaves ebony echo
 echoed echoes echoing economic edible education eerily effective efficient effortless egret
 eighteen eighth eighty either eke elastic elated elderly eldest electric electricity electronic
 elegant eleven elf elite else elsewhere elves embargo emit emits emitted emotional emphasis enamel
-endless endlessly energetic enormous enough enthusiasm entire entirely equality equally equip
+endless endlessly energetic enormous enough enthusiasm entire entirely epoch epochs equality equally
+equip
 equipment equipped equivalent ere erg ergo err errata especially essence essential eternal ether
 ethic ethical ethics even evenly eventually ever evergreen everlasting every everybody everyday
 everyone everything everywhere evidence evident evil exact exactly excellent except excess
@@ -117,7 +120,9 @@ politely political politics polka pollen polo pom pomp pooh poop poorly popcorn 
 porridge portable posh positive possible possibly potato potatoes potent potential pottery poverty
 pow powerful practical precious precise precisely precision prefer preferred prefers presence
 previous previously priceless pride prim primary prime principal prior privacy private pro probable
-probably professional profound prom prone propel propelled propeller propels proper properly prose
+probably professional profound programmed programming prom prone propel propelled propeller propels
+proper
+properly prose
 protection proudly proven public pufferfish pug punk puny purely purl purple quartz quickly
 quicksand quietly quip quite quiz quizzes rad radiant radical radius ragged rainfall rainwater ran
 random rang rapidly rapt rarely rash rasp rather rational raze readily real realistic really ream
