@@ -11,7 +11,8 @@ apparent apparently applause appropriate approval april apt aqua aquatic arbitra
 are argon aria arid arisen arithmetic armor arose around artificial artistic arty as ashamed ashen
 ashore aside askew asleep asp assistance aster astern astray at ate athletic atomic atop attention
 attire attractive auburn audio august aura aurora authentic automatic available avast aver avid
-aware awareness awash away awe awed awesome awful awfully awhile awkward awl awoke awry axis aye
+aware awareness awash away awe awed awesome awful awfully awhile awkward awl awoke awoken awry axis
+aye
 azure backward backwards bacon bacteria bad bade badly baggage balm bane barefoot barefooted barely
 barley barren bashful basic basically basil baste batter be beady beaten beautiful beautifully
 became because bedazzle bedrock bedtime beef been befall before began beget begin begins begun
@@ -126,10 +127,13 @@ properly prose
 protection proudly proven public pufferfish pug punk puny purely purl purple quartz quickly
 quicksand quietly quip quite quiz quizzes rad radiant radical radius ragged rainfall rainwater ran
 random rang rapidly rapt rarely rash rasp rather rational raze readily real realistic really ream
-reasonable recent recently recess reckless recovery redo redress reek refer referred refers refuge
+reasonable rebuilt recent recently recess reckless recovery redo redress reek refer referred refers
+refuge
 regal regardless regret regrets regular regularly rein reindeer relevant reliable relief reluctant
 remarkable remote removal rend rep repel reset resets resistance responsible restless retail rev
-revenge reverb revved rice ridden ridiculous rife riff rigid rile rime risen robust rode roe
+revenge reverb revved rewound rewritten rewrote rice ridden ridiculous rife riff rigid rile rime
+risen
+robust rode roe
 romantic rote rotten roughly royal royalty rubber rubbish rubble rue ruff rugby rugged rum rump
 runt rural ruse rustic rye sable sacred sadly sadness safely safety said salmon salsa saltwater
 same sang sank sap sass sat sate saturday saw sawdust sawed saws scarcely scarlet scat scenery
@@ -140,15 +144,17 @@ sewer sewn shaken shall sham shame shameless sharply she sheep sheer shelf shell
 shone shook shortly should shown shrank shrill shrunk shy shyly sideways significant silence silent
 silently silliness silt silver silvery similar similarly simply since sincere single sire sixteen
 sixth sixty skew skit skyward slack slain slang slaw sleepless sleet slender slept slew slid
-slightly slime slippery slob slop slowly sludge slum slung slur slush sly smog smoothly snob
+slightly slime slippery slob slop slowly sludge slum slung slunk slur slush sly smog smoothly snob
 snowman snowmen snub so sober soccer social sod softly software solar sold solely solemn solitude
 some somebody someday somehow someone something sometime sometimes somewhat somewhere sonar sonic
 soot sop sought south southern soy spa spacious spaghetti spam spar spat spate special species
 specific spectacular spectrum sped speechless spelt spent spherical spilt spinach splendid spoke
-spoken spontaneous spotless sprang springtime sprung spry spud spun squad stamina starboard
+spoken spontaneous spotless sprang springtime sprung spry spud spun squad stamina stank starboard
 stardust starfish starlight static status stead steadily stealth steel steer stellar stereo
-stingray stint stole stolen stomach stomachs stood straight strangely strictly strode strongly
-struck strung stubborn stuck stung sub sublime submerged subsequent successful such sudden suddenly
+stingray stint stole stolen stomach stomachs stood straight strangely strictly stridden strode
+strongly
+struck strung stubborn stuck stung stunk sub sublime submerged subsequent successful such sudden
+suddenly
 suds sue suede sufficient suitable sullen sunburn sunday sung sunk sunken sunlight sunlit sunshine
 super superb superior supple supreme surely surplus surreal survival sushi swab swag swagger swam
 swath sweatshirt sweetheart sweetly sweetness swept swiftly swollen swordfish swore sworn swum
@@ -161,13 +167,15 @@ thyme tic tidal tiff tightly till timeless timely timid tine tiptoe tireless to 
 told tomato tomatoes tome tomorrow tong tongs tonic tonight too took tooth topaz tore torn tornado
 torpedo totally tote tout toward towards toxic traditional traffic tragic tram tranquil transfer
 transfers transit transmit transparent trash trek treks tremendous triangular trivia trivial trod
+trodden
 tropical trousers trout trove truce truly tsar tuesday turbo turquoise twang twas tweed twelfth
 twelve twenty twice twilight twine tyke typical typically udder ugh uh ultimate ultra um ump unable
 unaware unbelievable uncertain uncommon under undergo underground underneath undersea understood
 undertow underwater underwear undid undo undone uneasy unequal uneven unexpected unfair
 unfortunately unfriendly unhappy unholy unhooked unique universal unkind unknown unless unlike
 unlikely unlimited unlucky unpin unreal unsafe unseen unstable unsure untidy until unto untrue
-unused unusual unwell up upbeat upcoming upheld uphill upkeep uplift upon upper upright upset
+unused unusual unwell unwound up upbeat upcoming upheld uphill upkeep uplift upon upper upright
+upset
 upsets upside upstairs upstream upward upwards urban urgent us usage useful useless usual usually
 utmost utterly vacant vain vale valiant valid valor valuable vamp vane vanilla various vastly veal
 vegan velocity velvet vend verbal verge versus vertical verve very veto via vibe vibes vibrant vice
@@ -177,7 +185,8 @@ wayward we wealth wean wed wednesday wee weekly weightless weir welfare welt wen
 western what whatever wheat whee when whenever where whereas wherever whet whether whey which
 whichever whiff while whilst whimsy whiz who whoa whoever whole wholly whom whose why wicked widely
 widespread wife wilderness wildfire wildlife wildly will willing wills wily wireless wisdom wisely
-wistful with withdrew within without wives wiz woke woken wolf wolves woman women won wonderful
+wistful with withdrawn withdrew within without wives wiz woke woken wolf wolves woman women won
+wonderful
 wonderland wondrous wont wooden woodland woof wool wore worldwide worn worse worst wort worth
 worthless worthwhile would wove woven wrath written wrong wrote wrung wry xebec xenon yam yap yaw
 yay yea yeah yearly yeast yen yep yes yesterday yet yeti yew yin yip yippee yo yoga yoke yolky yon
