@@ -21,6 +21,10 @@ pub fn paint(pen: Pen, dive: Dive, caption: Str) {
       and dive.strokes.get(label.stroke) == stroke
   }
 
+  // The ribbon is painted once, and it's this dive's.
+  claim paint_dive.calls.size == 1
+  claim before paint_dive(_, painted) { painted == dive }
+
   camera = poster_layout.camera_for(dive)
   scenery.paint(pen, camera, dive.canyon, 0.0)
 
