@@ -32,7 +32,11 @@ pub view Helm() {
         <button class="ghost" disabled={game.dive.strokes.is_empty()} on.click={game.show_ribbon()}>
           <Icon name={icons.spline}/>"Ribbon"
         </button>
-        <button class="ghost icon" aria-label="Delete a letter" on.click={word_form.delete_letter()}>
+        <button
+          class="ghost icon"
+          aria-label="Delete a letter"
+          on.click={word_form.delete_letter()}
+        >
           <Icon name={icons.delete}/>
         </button>
       </div>
