@@ -1,3 +1,5 @@
+import codec
+import crc
 import test_tabs { BrowserTab, TestColor, css, open_blank_tab, wait }
 import ./dive { Dive }
 import ./vocabulary
@@ -12,6 +14,25 @@ pub fn dive_after(words: Str) -> Dive {
 // These words catch all the food there.
 pub const whole_dive =
   "hockey anthem able health auburn ago indigo hill abbeys chapel ace injury hides"
+
+// So do these, each of which is the hint for its turn.
+pub const best_dive =
+  "illustrating intelligent prioritizing immediately applauded component accepting neighbor"
+
+// And so do these, if the layout changes from QWERTY to Dvorak between the two parts.
+pub const mixed_dive =
+  ("hockey anthem able", "beehive enveloping abdomens bleaker abruptly introductions")
+
+// A challenge's code as README.md gives it, for any line at all.
+pub fn sealed(line: Str) -> Text { "{codec.base64_url(line)}.{crc.crc32(0, line).hex(8)}" }
+
+pub fn played_on(layout: Str, words: Str) -> Text {
+  words.words().list().map(word => "{word}:{layout}").join(" ")
+}
+
+pub fn challenge_code(words: Str, hints: Int = 0) -> Text {
+  sealed("7 {hints} {played_on("qwerty", words)}")
+}
 
 pub fn open_canyon() -> BrowserTab {
   tab = open_blank_tab()

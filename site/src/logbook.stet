@@ -19,6 +19,13 @@ pub SavedDive is Json
 pub data SavedWord { word: Text, layout: Layout }
 pub SavedWord is Json
 
+// The dive has just these words, in order, each on its own layout.
+pub spec fn has_words(dive: Dive, words: [SavedWord]) -> Bool {
+  dive.strokes.size == words.size and every turn, stroke in dive.strokes {
+    stroke.word == words[turn].word and stroke.layout == words[turn].layout
+  }
+}
+
 pub fn SavedDive.from(dive: Dive, hinted_turns: [Int]) -> SavedDive {
   words = dive.strokes.map(stroke => SavedWord { word: stroke.word, layout: stroke.layout })
   SavedDive { canyon: dive.canyon.number, words, hinted_turns }
