@@ -7,6 +7,7 @@ main {
 }
 
 .sea { position: relative; flex: 1; min-height: 12rem }
+#readings { position: relative }
 
 header {
   position: relative;

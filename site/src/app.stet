@@ -1,20 +1,29 @@
 import widgets/dialog
 import widgets/toasts
 import ./game
-import ./gauges { Gauges }
+import ./gauges { Gauges, RivalGauge }
 import ./helm { Helm }
 import ./lesson { Lesson }
+import ./race
 import ./sound { MuteButton }
 import ./stage { Stage }
 import ./summary { Summary }
 import ./word_form
 
+live takes_keys = not game.shows_ribbon and not race.start.running
+
 view Page() {
-  <main class="dark" on.keydown={if not game.shows_ribbon { word_form.take_stray_key(event) }}>
+  <main class="dark" on.keydown={if @takes_keys { word_form.take_stray_key(event) }}>
     if game.shows_ribbon {
       <Summary/>
     } else {
-      <div class="sea"><Stage/><Masthead/></div>
+      <div class="sea">
+        <Stage key={game.dive.canyon.number}/>
+        <div id="readings">
+          <Masthead/>
+          if game.opponent is some(rival) { <RivalGauge rival={rival}/> }
+        </div>
+      </div>
       if game.dive.strokes.is_empty() { <Lesson/> }
       <Helm/>
     }

@@ -8,6 +8,7 @@ import ./hint
 import ./keyboard { Layout }
 import ./logbook { Records, SavedDive, SavedDives, Settings }
 import ./playback { Playhead }
+import ./rival { Rival }
 import ./vocabulary
 
 const longest_draft = 16
@@ -22,6 +23,7 @@ live settings = storage.slot("settings", Settings {})
 live records = storage.slot("records", Records {})
 
 pub var dive = opening_dive().replay(vocabulary.words)
+pub var opponent = rival_of(opening_dive())
 
 // This is read once, so that another tab can't change the layout in the middle of a word.
 pub var layout = @settings.value.layout
@@ -35,6 +37,9 @@ var hinted_turns = Set.of(opening_dive().hinted_turns)
 pub live hints_taken = @hinted_turns.size
 
 pub var playhead = Playhead(playback.all_flaps(@dive).size)
+
+// These were made before the dive was loaded, so they get no chime.
+pub var catches_on_arrival = @dive.catches()
 
 pub var shows_ribbon = @dive.is_finished()
 
@@ -51,26 +56,40 @@ pub live completions = advice.completions(@dive, @draft)
 pub live is_muted = @settings.value.is_muted
 pub live record = @records.value.fewest_words.get(@dive.canyon.number)
 
+pub fn asked_canyon() -> CanyonNumber? { CanyonNumber.of(try router.query("canyon")?.to_int()) }
+
 // This tab's dive in the canyon that the address asks for, or else in the day's. If it has none in
 // the day's, it goes on with its latest, which may have begun before midnight.
 fn opening_dive() -> SavedDive {
-  asked = CanyonNumber.of(router.query("canyon")?.to_int() else 0)
-  number = asked else canyon_of_the_day(Clock.now())
+  if asked_canyon() is some(number) { return saved_in(number) }
+  today = canyon_of_the_day(Clock.now())
+  @saved_dives.value.by_canyon.get(today) else @latest_dive.value else SavedDive { canyon: today }
+}
+
+pub fn saved_in(number: CanyonNumber) -> SavedDive {
   if @saved_dives.value.by_canyon.get(number) is some(saved) { return saved }
-  if @latest_dive.value is some(saved) and (asked is none or asked == saved.canyon) { return saved }
+  if @latest_dive.value is some(saved) and saved.canyon == number { return saved }
   SavedDive { canyon: number }
 }
 
+fn rival_of(saved: SavedDive) -> Rival? { (try saved.rival).replay(saved.canyon, vocabulary.words) }
+
+fn as_saved() -> SavedDive {
+  SavedDive.from(@dive, @hinted_turns.keys(), @opponent?.saved())
+}
+
 fn save_dive() {
-  saved = SavedDive.from(@dive, @hinted_turns.keys())
+  saved = as_saved()
   @saved_dives.change(it => it.by_canyon[saved.canyon] = saved)
   @latest_dive.set(saved)
 }
 
 fn load_dive(saved: SavedDive) {
   @dive = saved.replay(vocabulary.words)
+  @opponent = rival_of(saved)
   @hinted_turns = Set.of(saved.hinted_turns)
   @playhead = Playhead(playback.all_flaps(@dive).size)
+  @catches_on_arrival = @dive.catches()
   @shows_ribbon = false
   set_draft("")
 }
@@ -78,16 +97,40 @@ fn load_dive(saved: SavedDive) {
 // Back can restore the page as it was left, though a later page has gone on with the same dive.
 fn catch_up() {
   saved = @saved_dives.value.by_canyon.get(@dive.canyon.number) else return
-  if saved != SavedDive.from(@dive, @hinted_turns.keys()) { load_dive(saved) }
+  if saved != as_saved() { load_dive(saved) }
 }
 
-// This gives up the dive that's under way.
-pub fn start_dive(number: CanyonNumber) {
+// This takes the place of the tab's dive in that canyon, and leaves the others alone.
+pub fn begin(fresh: SavedDive) {
+  load_dive(fresh)
+  save_dive()
+  router.replace("?canyon={fresh.canyon}")
+}
+
+pub fn dive_again() {
+  begin(SavedDive { canyon: @dive.canyon.number, rival: @opponent?.saved() })
+}
+
+// This gives up the dive that's under way, and its rival.
+pub fn leave_for(number: CanyonNumber) {
   given_up = @dive.canyon.number
   @saved_dives.change(it => _ = it.by_canyon.swap_remove(given_up))
-  load_dive(SavedDive { canyon: number })
+  begin(SavedDive { canyon: number })
+}
+
+pub fn stop_racing() {
+  @opponent = none
   save_dive()
-  router.replace("?canyon={number}")
+}
+
+// Back can change the address without loading the page again.
+task follow_address {
+  restart on router.query("canyon")
+
+  saved = opening_dive()
+  if saved.canyon == @dive.canyon.number { return }
+  load_dive(saved)
+  @shows_ribbon = @dive.is_finished()
 }
 
 // A swim waits while the ribbon hides it, so that each flap is seen.

@@ -22,3 +22,42 @@ dd { display: flex; gap: 4px; align-items: center; height: 1.6rem; margin: 0; fo
   #depth { min-width: 3.2rem }
   .pip { width: 8px; height: 8px }
 }
+
+.rival {
+  --gold: var(--ghost);
+
+  position: absolute;
+  inset: 5.5rem 1.25rem auto auto;
+  display: grid;
+  gap: 0.6rem;
+  width: 14rem;
+  padding: 0.75rem 1rem;
+  border: 1px solid color-mix(in srgb, var(--ghost) 30%, transparent);
+  border-radius: 14px;
+  background: #050b1cb0;
+  color: var(--ghost);
+}
+
+.rival dl { flex-wrap: wrap; gap: 0.25rem 0.5rem; justify-content: space-between }
+.rival dt { white-space: nowrap }
+
+/* Where a card would cover the octopus, the rival has a strip under the header. */
+@media (max-width: 900px) and (min-height: 521px), (max-width: 540px) {
+  .rival {
+    position: static;
+    display: flex;
+    justify-content: center;
+    align-items: center;
+    gap: 3vw;
+    width: auto;
+    padding: 0.2rem 0.4rem;
+    border-width: 1px 0;
+    border-radius: 0;
+  }
+
+  .rival dl { flex-wrap: nowrap; gap: 2vw }
+}
+
+@media (max-height: 520px) and (min-width: 541px) {
+  .rival { top: 3.75rem; gap: 0.3rem; width: 11rem; padding: 0.5rem }
+}

@@ -1,6 +1,8 @@
 // The figures that lie over the canvas.
+import icons { Icon }
 import ./food { Prey }
 import ./game
+import ./rival { Rival }
 import ./swim
 
 live depth = swim.end_of(game.flaps[..game.flaps_done], swim.start).at.y
@@ -19,4 +21,21 @@ pub view Gauges() {
       </dd>
     </div>
   </dl>
+}
+
+pub view RivalGauge(rival: Rival) {
+  <section class="rival" aria-label="Your rival">
+    <dl>
+      <div><dt>"Rival's score"</dt><dd><Icon name={icons.ghost}/>"{rival.score()}"</dd></div>
+    </dl>
+    <button
+      class="small"
+      on.click={
+        game.stop_racing()
+        Window.focus("word")
+      }
+    >
+      "Stop racing"
+    </button>
+  </section>
 }

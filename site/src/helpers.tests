@@ -34,12 +34,18 @@ pub fn challenge_code(words: Str, hints: Int = 0) -> Text {
   sealed("7 {hints} {played_on("qwerty", words)}")
 }
 
-pub fn open_canyon() -> BrowserTab {
-  tab = open_blank_tab()
+pub fn challenge_link(words: Str, hints: Int = 0) -> Text {
+  "/?canyon=7#challenge={challenge_code(words, hints: hints)}"
+}
+
+pub fn open_link(link: Str, browser: Str = "tab") -> BrowserTab {
+  tab = open_blank_tab(browser: browser)
   tab.set_frame_rate(5)
-  tab.visit("/?canyon=7")
+  tab.visit(link)
   tab
 }
+
+pub fn open_canyon() -> BrowserTab { open_link("/?canyon=7") }
 
 pub fn enter(tab: BrowserTab, word: Str) {
   tab.type("Your word", word)
@@ -53,6 +59,8 @@ pub fn swim_words(tab: BrowserTab, words: Str) {
 }
 
 pub fn text_of(tab: BrowserTab, selector: Str) -> Text { tab.texts(css(selector)).join("") }
+
+pub fn rival_gauge(tab: BrowserTab) -> List<Text> { tab.texts(css(".rival dd")) }
 
 // Which of the page's colors a pixel has.
 pub fn tint(color: TestColor) -> Text {

@@ -3,6 +3,7 @@ import json { Json }
 import ./canyon { CanyonNumber }
 import ./dive { Dive }
 import ./keyboard { Layout }
+import ./rival { SavedRival }
 
 pub data Settings { layout: Layout = :qwerty, is_muted: Bool = false }
 pub Settings is Json
@@ -12,6 +13,7 @@ pub data SavedDive {
   canyon: CanyonNumber,
   words: List<SavedWord> = [],
   hinted_turns: List<Int> = [],
+  rival: SavedRival? = none,
 }
 
 pub SavedDive is Json
@@ -26,9 +28,14 @@ pub spec fn has_words(dive: Dive, words: [SavedWord]) -> Bool {
   }
 }
 
-pub fn SavedDive.from(dive: Dive, hinted_turns: [Int]) -> SavedDive {
-  words = dive.strokes.map(stroke => SavedWord { word: stroke.word, layout: stroke.layout })
-  SavedDive { canyon: dive.canyon.number, words, hinted_turns }
+pub fn words_of(dive: Dive) -> List<SavedWord> {
+  claim has_words(dive, result)
+
+  dive.strokes.map(stroke => SavedWord { word: stroke.word, layout: stroke.layout })
+}
+
+pub fn SavedDive.from(dive: Dive, hinted_turns: [Int], rival: SavedRival?) -> SavedDive {
+  SavedDive { canyon: dive.canyon.number, words: words_of(dive), hinted_turns, rival }
 }
 
 // This stops at a word that's refused, since those after it would start from the wrong place.

@@ -8,7 +8,7 @@ test "a saved dive comes back the same" (turns: List<(u16, Layout)>, number: Can
     if dive.refusal(word, vocabulary.words) is none { dive.play(word, layout, vocabulary.words) }
   }
 
-  text = json.encode(SavedDive.from(dive, []))
+  text = json.encode(SavedDive.from(dive, [], none))
   expect json.decode<SavedDive>(text).replay(vocabulary.words) == dive
 }
 

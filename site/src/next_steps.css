@@ -1,2 +1,2 @@
 div { display: grid; grid-template-columns: 1fr 1fr; gap: 0.5rem }
-.resume { grid-column: 1 / 3 }
+.whole-row { grid-column: 1 / 3 }

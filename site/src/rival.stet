@@ -9,9 +9,15 @@ pub type Rival { pub readonly dive: Dive, pub readonly hints: Size }
   // A turn counts at most one hint.
   claim @hints <= @dive.strokes.size
 
+pub fn Rival.score(self) -> Int { @dive.strokes.size + @hints }
+
 // A rival is kept as its words and played again, as a dive is.
 pub data SavedRival { words: List<SavedWord>, hints: Int }
 pub SavedRival is Json
+
+pub fn Rival.saved(self) -> SavedRival {
+  SavedRival { words: logbook.words_of(@dive), hints: @hints }
+}
 
 // Unlike a dive, a rival comes back whole or not at all.
 pub fn SavedRival.replay(self, canyon: CanyonNumber, vocabulary: [Text]) -> Rival? {
