@@ -4,6 +4,7 @@ import storage
 import ./advice
 import ./canyon { CanyonNumber, canyon_of_the_day }
 import ./dive { Dive }
+import ./ghost
 import ./hint
 import ./keyboard { Layout }
 import ./logbook { Records, SavedDive, SavedDives, Settings }
@@ -38,6 +39,8 @@ pub live hints_taken = @hinted_turns.size
 
 pub var playhead = Playhead(playback.all_flaps(@dive).size)
 
+var ghost_playhead = ghost_goal()
+
 // These were made before the dive was loaded, so they get no chime.
 pub var catches_on_arrival = @dive.catches()
 
@@ -47,6 +50,11 @@ pub live flaps = playback.all_flaps(@dive)
 pub live flaps_done = @playhead.flaps_done
 pub live is_swimming = @flaps_done < @flaps.size
 pub live meal = playback.meal(@dive, @flaps_done)
+
+pub live ghost_flaps = @opponent.map(rival => playback.all_flaps(rival.dive)) else []
+pub live ghost_flaps_done = @ghost_playhead.flaps_done
+pub live ghost_swimmer = playback.swimmer(@ghost_flaps, @ghost_playhead)
+live is_anyone_swimming = @is_swimming or @ghost_playhead != ghost_goal()
 
 pub live refusal = @dive.refusal(@draft, vocabulary.words)
 pub live preview = @dive.preview(@draft, @layout)
@@ -74,6 +82,15 @@ pub fn saved_in(number: CanyonNumber) -> SavedDive {
 
 fn rival_of(saved: SavedDive) -> Rival? { (try saved.rival).replay(saved.canyon, vocabulary.words) }
 
+fn ghost_goal() -> Playhead {
+  @opponent.map(rival => ghost.pace(@dive, @playhead, rival.dive)) else Playhead(0)
+}
+
+fn finish_swims() {
+  @playhead = Playhead(playback.all_flaps(@dive).size)
+  @ghost_playhead = ghost_goal()
+}
+
 fn as_saved() -> SavedDive {
   SavedDive.from(@dive, @hinted_turns.keys(), @opponent?.saved())
 }
@@ -88,7 +105,7 @@ fn load_dive(saved: SavedDive) {
   @dive = saved.replay(vocabulary.words)
   @opponent = rival_of(saved)
   @hinted_turns = Set.of(saved.hinted_turns)
-  @playhead = Playhead(playback.all_flaps(@dive).size)
+  finish_swims()
   @catches_on_arrival = @dive.catches()
   @shows_ribbon = false
   set_draft("")
@@ -120,6 +137,7 @@ pub fn leave_for(number: CanyonNumber) {
 
 pub fn stop_racing() {
   @opponent = none
+  @ghost_playhead = ghost_goal()
   save_dive()
 }
 
@@ -135,18 +153,19 @@ task follow_address {
 
 // A swim waits while the ribbon hides it, so that each flap is seen.
 task swim_along {
-  run while @is_swimming and not @shows_ribbon
+  run while @is_anyone_swimming and not @shows_ribbon
 
   var last_frame = await Window.next_frame()
   loop {
     now = await Window.next_frame()
     @playhead.advance(now - last_frame, @flaps.size)
+    @ghost_playhead.follow(ghost_goal())
     last_frame = now
   }
 }
 
 task end_dive {
-  run while @dive.is_finished() and not @is_swimming
+  run while @dive.is_finished() and not @is_anyone_swimming
 
   // This leaves time to see the last catch.
   await sleep(1s)
@@ -160,7 +179,7 @@ pub fn keep_swimming() { @shows_ribbon = false }
 pub fn choose_layout(chosen: Layout) {
   @layout = chosen
   @settings.change(it => it.layout = chosen)
-  @playhead = Playhead(@flaps.size)
+  finish_swims()
 }
 
 pub fn toggle_mute() { @settings.change(it => it.is_muted = not it.is_muted) }

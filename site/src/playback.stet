@@ -11,10 +11,10 @@ const flap_milliseconds = 200.0
 // How many flaps the picture has finished, and how far it is through the next.
 pub type Playhead { pub readonly flaps_done: Size, pub readonly phase: F64 }
 
-pub fn Playhead.new(flaps_done: Size) -> Playhead {
-  claim result.flaps_done == flaps_done and result.phase == 0.0
+pub fn Playhead.new(flaps_done: Size, phase: F64 = 0.0) -> Playhead {
+  claim result.flaps_done == flaps_done and identical(result.phase, phase)
 
-  Playhead { flaps_done, phase: 0.0 }
+  Playhead { flaps_done, phase }
 }
 
 // Moves on by one frame, in a dive that has `flap_count` flaps.
@@ -35,6 +35,14 @@ pub fn Playhead.advance(edit self, milliseconds: F64, flap_count: Size) {
   if @phase < 1.0 { return }
   @flaps_done += 1
   @phase = if @flaps_done == flap_count { 0.0 } else { @phase - 1.0 }
+}
+
+// Moves on by one frame, to a goal that something else sets the pace of.
+pub fn Playhead.follow(edit self, goal: Playhead) {
+  // No flap is skipped, even if frames are too slow to keep up with the goal.
+  claim @flaps_done == min(goal.flaps_done, old @flaps_done + 1)
+
+  self = if goal.flaps_done > @flaps_done + 1 { Playhead(@flaps_done + 1, phase: 0.5) } else { goal }
 }
 
 // `angle` is the heading in radians. `flap` is the one under way, and `phase` goes from 0 to 1 in
