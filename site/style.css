@@ -7,7 +7,7 @@
   --coral: rgb(255 138 150);
   --aqua: rgb(94 230 224);
   --gold: rgb(255 216 120);
-  --ghost: rgb(214 222 255);
+  --pale: rgb(214 222 255);
   --font-heading: "Iowan Old Style", Palatino, Georgia, serif;
   --radius: 10px;
 }

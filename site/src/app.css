@@ -31,3 +31,10 @@ hgroup p { margin: 0; color: #b9c8e6; font-size: 0.8rem }
   header { flex-wrap: nowrap; gap: 0.25rem; padding: 0.35rem 0.25rem 0.35rem 0.6rem }
   h1 { font-size: 1rem; white-space: normal }
 }
+
+/* Nor can the rival's strip lie over it, where it would hide the octopus. */
+@media (621px <= width <= 900px) and (min-height: 521px) {
+  .racing { display: grid; grid-template: auto minmax(0, 1fr) / minmax(0, 1fr) }
+  .racing :global(canvas) { grid-area: 2 / 1 / 3 / 2 }
+  .racing header { padding-block: 0.35rem }
+}

@@ -17,7 +17,7 @@ view Page() {
     if game.shows_ribbon {
       <Summary/>
     } else {
-      <div class="sea">
+      <div class="sea" class.racing={game.opponent is not none}>
         <Stage key={game.dive.canyon.number}/>
         <div id="readings">
           <Masthead/>

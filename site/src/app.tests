@@ -1,11 +1,11 @@
 import test_tabs { css }
-import ./helpers { enter, open_canyon }
+import ./helpers { challenge_link, enter, open_canyon, open_link, whole_dive }
 
 with test_tabs
 
 test "both screens fit a phone, whichever way it's held" {
   (width, height) = each((360, 640), (740, 360))
-  tab = open_canyon()
+  tab = open_link(each("/?canyon=7", challenge_link(whole_dive)))
   tab.resize(width, height)
   for box in tab.bounding_boxes(css("button")) {
     expect box.x >= 0.0 and box.x + box.width <= F64(width) and box.y + box.height <= F64(height)
@@ -25,7 +25,7 @@ test "Swim doesn't cover the Y key on an upright tablet" {
 test "no control covers another or sticks out sideways, whatever the window's size" {
   set_time_limit(180s)
   height = each(320, 520, 521, 1024)
-  tab = open_canyon()
+  tab = open_link(each("/?canyon=7", challenge_link(whole_dive)))
   bad_widths = List.filled_by(19, step => 321 + step * 40).filter(width => {
     tab.resize(width, height)
     boxes = tab.bounding_boxes(css("button, input, select"))

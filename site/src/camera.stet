@@ -28,3 +28,21 @@ pub fn Camera.receded(self, factor: F64) -> Camera { Camera { ..self, scale: @sc
 pub fn Camera.top_left(self) -> Vector { @center - @size / (2.0 * @scale) }
 pub fn Camera.bottom_right(self) -> Vector { @center + @size / (2.0 * @scale) }
 pub fn Camera.pixel_of(self, place: Vector) -> Vector { (place - @top_left()) * @scale }
+
+const marker_inset = 30.0
+
+// Something at the picture's edge, which points along `way`. These are in pixels.
+pub data Marker { at: Vector, way: Vector }
+
+// The marker for a place that's out of view. It stays below the top `covered` pixels.
+pub fn Camera.marker_for(self, place: Vector, covered: F64) -> Marker? {
+  pixel = @pixel_of(place)
+  if 0.0 <= pixel.x <= @size.x and 0.0 <= pixel.y <= @size.y { return none }
+
+  // It's where a line from the middle to that place leaves the room that's clear.
+  middle = Vector(@size.x, @size.y + covered) / 2.0
+  room = Vector(@size.x, @size.y - covered) / 2.0 - Vector(marker_inset, marker_inset)
+  line = pixel - middle
+  at = middle + line / max(line.x.abs() / room.x, line.y.abs() / room.y)
+  Marker { at, way: line.direction() }
+}

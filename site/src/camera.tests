@@ -13,3 +13,21 @@ test "the camera pulls back until distant subjects fit" {
   expect camera.pixel_of(Vector(200.0, 0.0)) == Vector(450.0, 50.0)
   expect camera.pixel_of(Vector(0.0, 1000.0)) == Vector(350.0, 550.0)
 }
+
+// This view is 800 by 600 pixels, at 1.5 to a meter, and the top 100 are covered.
+test "a marker is at the clear edge that's toward its place, if that's out of view" {
+  camera = framed([Vector(0.0, 0.0)])
+  for place in [Vector(0.0, 0.0), Vector(266.0, -199.0), Vector(-266.0, 199.0)] {
+    expect camera.marker_for(place, 100.0) is none
+  }
+
+  for (place, at, way) in [
+    (Vector(0.0, 201.0), Vector(400.0, 570.0), Vector(0.0, 1.0)),
+    (Vector(0.0, -900.0), Vector(400.0, 130.0), Vector(0.0, -1.0)),
+    (Vector(-1200.0, 100.0 / 3.0), Vector(30.0, 350.0), Vector(-1.0, 0.0)),
+    (Vector(600.0, 2500.0 / 3.0), Vector(565.0, 570.0), Vector(0.6, 0.8)),
+  ] {
+    marker = camera.marker_for(place, 100.0) else panic("no marker")
+    expect (marker.at - at).length() < 0.001 and (marker.way - way).length() < 0.001
+  }
+}

@@ -24,7 +24,7 @@ dd { display: flex; gap: 4px; align-items: center; height: 1.6rem; margin: 0; fo
 }
 
 .rival {
-  --gold: var(--ghost);
+  --gold: var(--pale);
 
   position: absolute;
   inset: 5.5rem 1.25rem auto auto;
@@ -32,14 +32,16 @@ dd { display: flex; gap: 4px; align-items: center; height: 1.6rem; margin: 0; fo
   gap: 0.6rem;
   width: 14rem;
   padding: 0.75rem 1rem;
-  border: 1px solid color-mix(in srgb, var(--ghost) 30%, transparent);
+  border: 1px solid color-mix(in srgb, var(--pale) 30%, transparent);
   border-radius: 14px;
   background: #050b1cb0;
-  color: var(--ghost);
+  color: var(--pale);
 }
 
 .rival dl { flex-wrap: wrap; gap: 0.25rem 0.5rem; justify-content: space-between }
 .rival dt { white-space: nowrap }
+.rival button { background: #d6deff22; color: inherit }
+.rival button:hover { background: #d6deff3a }
 
 /* Where a card would cover the octopus, the rival has a strip under the header. */
 @media (max-width: 900px) and (min-height: 521px), (max-width: 540px) {
@@ -60,4 +62,6 @@ dd { display: flex; gap: 4px; align-items: center; height: 1.6rem; margin: 0; fo
 
 @media (max-height: 520px) and (min-width: 541px) {
   .rival { top: 3.75rem; gap: 0.3rem; width: 11rem; padding: 0.5rem }
+  .rival dt { font-size: 0.6rem; letter-spacing: 0.06em }
+  .rival dd { height: 1.2rem; font-size: 0.85rem }
 }

@@ -26,7 +26,15 @@ pub view RivalGauge(rival: Rival) {
       <div><dt>"Depth"</dt><dd class="depth">"{@ghost_depth.with_commas()} m"</dd></div>
       <div><dt>"Eaten"</dt><dd><Pips catches={@catches}/></dd></div>
     </dl>
-    <button class="small" on.click={game.stop_racing(); Window.focus("word")}>"Stop racing"</button>
+    <button
+      class="small"
+      on.click={
+        game.stop_racing()
+        Window.focus("word")
+      }
+    >
+      "Stop racing"
+    </button>
   </section>
 }
 

@@ -42,7 +42,11 @@ pub fn Playhead.follow(edit self, goal: Playhead) {
   // No flap is skipped, even if frames are too slow to keep up with the goal.
   claim @flaps_done == min(goal.flaps_done, old @flaps_done + 1)
 
-  self = if goal.flaps_done > @flaps_done + 1 { Playhead(@flaps_done + 1, phase: 0.5) } else { goal }
+  self = if goal.flaps_done > @flaps_done + 1 {
+    Playhead(@flaps_done + 1, phase: 0.5)
+  } else {
+    goal
+  }
 }
 
 // `angle` is the heading in radians. `flap` is the one under way, and `phase` goes from 0 to 1 in

@@ -8,6 +8,7 @@ import ./playback
 import ./vector { Vector }
 
 live ribbon = band.pieces(game.dive)
+live ghost_ribbon = game.opponent.map(rival => band.pieces(rival.dive)) else []
 
 pub view Stage() {
   <canvas id="stage" role="img" aria-label="The canyon" on.mount={await animate(element)}></canvas>
@@ -27,11 +28,11 @@ fn animate(canvas: HTMLCanvasElement) {
       seconds = 0.0
     }
 
-    paint_frame(pen, edit motion, fit(canvas, pen), seconds)
+    paint_frame(pen, edit motion, fit(canvas, pen), covered_height(canvas), seconds)
   }
 }
 
-fn paint_frame(pen: Pen, edit motion: Motion, size: Vector, seconds: F64) {
+fn paint_frame(pen: Pen, edit motion: Motion, size: Vector, covered: F64, seconds: F64) {
   shown = Scene {
     dive: game.dive,
     swimmer: playback.swimmer(game.flaps, game.playhead),
@@ -40,10 +41,18 @@ fn paint_frame(pen: Pen, edit motion: Motion, size: Vector, seconds: F64) {
     preview: game.preview,
     is_playable: game.refusal is none,
     is_on_target: game.is_on_target,
+    ghost: if game.opponent is none { none } else { game.ghost_swimmer },
+    ghost_wake: @ghost_ribbon[..game.ghost_flaps_done],
   }
 
   motion.follow(shown, size, seconds)
-  scene.paint(pen, shown, motion)
+  scene.paint(pen, shown, motion, covered)
+}
+
+// How far down the canvas the header and the gauges reach.
+fn covered_height(canvas: HTMLCanvasElement) -> F64 {
+  bottom = document.element("div#readings").get_bounding_client_rect().bottom
+  max(bottom - canvas.get_bounding_client_rect().top, 0.0)
 }
 
 // Gives the canvas as many pixels as it covers on the screen, and returns its size in CSS pixels.

@@ -1,5 +1,5 @@
 import test_tabs { BrowserTab, TestColor, becomes_true, css, wait }
-import ./helpers { dive_after, enter, open_canyon, swim_words, tint }
+import ./helpers { challenge_link, dive_after, enter, open_canyon, swim_words, tint, whole_dive }
 
 with test_tabs
 
@@ -139,4 +139,53 @@ test "the ring closes only for a word that can be played and would catch the foo
     ring = List.filled_by(6, at => Vector(151.0, 300.0) + Vector.along(F64(at) * 0.05) * 76.0)
     expect ring.all(place => tint_at(tab, first_view, place.x, place.y) == "gold") == is_closed
   }
+}
+
+// Two tabs swim the same words, and the first has a rival.
+fn with_and_without_ghost(words: Str) -> (BrowserTab, BrowserTab) {
+  (racing, alone) = (open_still_canyon(), open_still_canyon())
+  racing.visit(challenge_link(whole_dive))
+  for tab in [racing, alone] { swim_words(tab, words) }
+  wait(3s)
+  (racing, alone)
+}
+
+// The view is halfway between the octopus and the food, whatever the ghost does.
+fn view_after(words: Str) -> (F64, F64) {
+  dive = dive_after(words)
+  middle = Vector.at(dive.pose().at).toward(Vector.at((dive.food() else panic("no food")).at), 0.5)
+  (middle.x, middle.y)
+}
+
+test "the ghost is pale and where its player was, and its wake is faint and has no letters" {
+  set_time_limit(120s)
+  (racing, alone) = with_and_without_ghost("water")
+  (view, rival) = (view_after("water"), dive_after("hockey anthem"))
+  path = band.pieces(rival).map(piece => piece.center())
+  added_red = [Vector.at(rival.strokes[0].flaps[5].pose.at), path[2], path[8]].map(place => {
+    List.filled_by(9, step => {
+      x = place.x + F64(2 * step - 8)
+      color_at(racing, view, x, place.y).r - color_at(alone, view, x, place.y).r
+    })
+  })
+
+  // These are the ghost, the wake of HOCKEY's C, and where ANTHEM has yet to go.
+  expect added_red[0].all(red => red > 40)
+  expect added_red[1].all(red => 12 < red < 35)
+  expect added_red[2].all(red => red < 12)
+  krill = Vector.at((dive_after("water").food() else panic("no food")).at)
+  expect tint_at(racing, view, krill.x, krill.y - 7.0) == "gold"
+}
+
+test "a marker at the bottom points to a ghost that's far below, and there's none while it's in view" {
+  set_time_limit(120s)
+  (words, is_marked) = each(("water", false), ("water moon to it", true))
+  (racing, _) = with_and_without_ghost(words)
+  box = racing.bounding_box(css("#stage"))
+  is_found = any step in -40..40 {
+    color = racing.color_at(css("#stage"), box.width / 2.0 + F64(step * 4), box.height - 32.0)
+    color.r > 150 and color.b > 220
+  }
+
+  expect is_found == is_marked
 }

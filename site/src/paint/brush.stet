@@ -16,10 +16,11 @@ pub fn Color.css(self, opacity: F64 = 1.0) -> Text {
   "rgb({@red} {@green} {@blue} / {opacity.round_to(3)})"
 }
 
-// style.css has these three too.
+// style.css has these four too.
 pub const coral = Color(255, 138, 150)
 pub const aqua = Color(94, 230, 224)
 pub const gold = Color(255, 216, 120)
+pub const pale = Color(214, 222, 255)
 
 pub const violet = Color(170, 150, 255)
 pub const foam = Color(226, 240, 255)

@@ -43,6 +43,14 @@ pub fn paint_wake(pen: Pen, pieces: [Piece]) {
   }
 }
 
+// The ghost's wake has neither its letters nor their sides.
+pub fn paint_ghost_wake(pen: Pen, pieces: [Piece]) {
+  for piece in pieces {
+    brush.polyline(pen, piece.outline())
+    brush.fill(pen, brush.pale.css(0.11))
+  }
+}
+
 fn paint_silk(pen: Pen, piece: Piece) {
   color = fin_color(piece.side)
   brush.polyline(pen, piece.outline())

@@ -21,6 +21,8 @@ pub data Scene {
   preview: [Flap],
   is_playable: Bool,
   is_on_target: Bool,
+  ghost: Swimmer? = none,
+  ghost_wake: [Piece] = [],
 }
 
 // What the picture remembers between frames, so that things slide and don't jump.
@@ -63,10 +65,13 @@ pub fn Motion.follow(edit self, scene: Scene, size: Vector, seconds: F64) {
   @catches = scene.meal.catches
 }
 
-pub fn paint(pen: Pen, scene: Scene, motion: Motion) {
+// The gauges lie over the top `covered` pixels.
+pub fn paint(pen: Pen, scene: Scene, motion: Motion, covered: F64) {
   camera = motion.camera else return
   scenery.paint(pen, camera, scene.dive.canyon, motion.time)
   brush.through(pen, camera, () => {
+    ribbon.paint_ghost_wake(pen, scene.ghost_wake)
+    if scene.ghost is some(ghost) { octopus.paint_ghost(pen, ghost, motion.time) }
     ribbon.paint_wake(pen, scene.wake)
     paint_food(pen, scene, motion)
     octopus.paint(pen, scene.swimmer, motion.time)
@@ -75,6 +80,10 @@ pub fn paint(pen: Pen, scene: Scene, motion: Motion) {
       prey.paint_sparks(pen, caught.at, motion.time - caught.time)
     }
   })
+
+  if scene.ghost is some(ghost) and camera.marker_for(ghost.position, covered) is some(marker) {
+    octopus.paint_marker(pen, marker)
+  }
 }
 
 fn paint_food(pen: Pen, scene: Scene, motion: Motion) {
