@@ -56,6 +56,8 @@ pub live ghost_flaps_done = @ghost_playhead.flaps_done
 pub live ghost_swimmer = playback.swimmer(@ghost_flaps, @ghost_playhead)
 live is_anyone_swimming = @is_swimming or @ghost_playhead != ghost_goal()
 
+pub live outcome = @opponent?.outcome(@dive, @hints_taken)
+
 pub live refusal = @dive.refusal(@draft, vocabulary.words)
 pub live preview = @dive.preview(@draft, @layout)
 pub live is_on_target = @refusal is none and @dive.would_catch(@draft, @layout)

@@ -30,6 +30,9 @@ pub view NextSteps() {
         <Icon name={icons.ghost}/>"Copy challenge link"
       </button>
     }
+    if game.opponent is not none {
+      <button class="ghost whole-row" on.click={game.stop_racing()}>"Stop racing"</button>
+    }
   </div>
 }
 

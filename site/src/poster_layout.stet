@@ -16,9 +16,10 @@ const roomy_line = 36.0
 // A word in the margin, with a line to `anchor` on the ribbon. These are in the poster's pixels.
 pub data Label { stroke: Int, margin: Side, y: F64, line_height: F64, anchor: Vector }
 
-// The view that fits the whole ribbon under the title and between the labels.
-pub fn camera_for(dive: Dive) -> Camera {
-  ends = playback.all_flaps(dive).map(flap => Vector.at(flap.pose.at))
+// The view that fits the whole ribbon, and any rival's, under the title and between the labels.
+pub fn camera_for(dive: Dive, rival: Dive? = none) -> Camera {
+  flaps = playback.all_flaps(dive) + (rival.map(other => playback.all_flaps(other)) else [])
+  ends = flaps.map(flap => Vector.at(flap.pose.at))
   room = Vector(size.x - 2.0 * label_width, bottom - top)
   (padding, least) = (Vector(50.0, 60.0), Vector(500.0, 900.0))
   fitted = Camera.framing([Vector.at(swim.start.at)] + ends, room, padding, least)
@@ -28,11 +29,11 @@ pub fn camera_for(dive: Dive) -> Camera {
 
 // The words go in pairs, one to each margin, so that neither's line crosses the other's stretch of
 // the ribbon. Each is as level with its own stretch as its neighbors allow.
-pub fn labels(dive: Dive) -> List<Label> {
+pub fn labels(dive: Dive, rival: Dive? = none) -> List<Label> {
   // Every word of the dive has exactly one label, and there are no others.
   claim is_permutation(result.map(label => label.stroke), range_list(0, dive.strokes.size))
 
-  lens = camera_for(dive)
+  lens = camera_for(dive, rival: rival)
   middles = dive.strokes.map(stroke => stroke.flaps[stroke.flaps.size / 2].pose.at)
   level = List.filled_by(middles.size, stroke => {
     anchor = lens.pixel_of(Vector.at(middles[stroke]))

@@ -11,6 +11,40 @@ pub type Rival { pub readonly dive: Dive, pub readonly hints: Size }
 
 pub fn Rival.score(self) -> Int { @dive.strokes.size + @hints }
 
+pub table Verdict | label: Str {
+  win  | "You win"
+  draw | "It's a draw"
+  loss | "You lose"
+}
+
+// How a race ended. The ribbon gets the rival's words only from this.
+pub type Outcome {
+  pub readonly verdict: Verdict,
+  pub readonly own_score: Int,
+  pub readonly rival_score: Int,
+  pub readonly rival_dive: Dive,
+}
+
+pub fn Rival.outcome(self, own: Dive, own_hints: Size) -> Outcome? {
+  claim (result is some(_)) == (courses_eaten(own.strokes) == 8)
+  claim if result is some(outcome) {
+    (mine, theirs) = (own.strokes.size + own_hints, @dive.strokes.size + @hints)
+    outcome.own_score == mine
+      and outcome.rival_score == theirs
+      and outcome.rival_dive == @dive
+      and (outcome.verdict == :win) == (mine < theirs)
+      and (outcome.verdict == :loss) == (mine > theirs)
+  }
+
+  if not own.is_finished() { return none }
+  own_score = own.strokes.size + own_hints
+  verdict: Verdict =
+    if own_score < @score() { :win } else if own_score == @score() { :draw } else { :loss }
+  Outcome { verdict, own_score, rival_score: @score(), rival_dive: @dive }
+}
+
+pub fn Outcome.sentence(self) -> Text { "{@verdict.label}, {@own_score} to {@rival_score}" }
+
 // A rival is kept as its words and played again, as a dive is.
 pub data SavedRival { words: List<SavedWord>, hints: Int }
 pub SavedRival is Json

@@ -23,6 +23,24 @@ li::marker { color: #8497bb }
 li small { float: right; color: var(--gold) }
 .word { letter-spacing: 0.08em }
 
+h2 { display: flex; gap: 0.5rem; align-items: center; margin: 0; color: var(--pale) }
+
+.outcome {
+  display: grid;
+  gap: 0.25rem;
+  padding: 0.75rem 1rem;
+  border: 1px solid #d6deff40;
+  border-radius: 14px;
+  background: #d6deff12;
+}
+
+.outcome h2 { font-size: 1.5rem; font-style: italic }
+.outcome p { font-size: 0.8rem }
+.won { border-color: #ffd87866; background: #ffd87814 }
+.won h2 { color: var(--gold) }
+
+.rival-words { --coral: var(--pale); --aqua: #9ea9d6; --gold: #9ea9d6 }
+
 @media (max-width: 860px) and (orientation: portrait) {
   .summary { display: block; overflow-y: auto }
   .picture { height: min(70dvh, 100vw * 13 / 11) }

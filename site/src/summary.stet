@@ -1,12 +1,15 @@
 // The screen that shows a dive as a ribbon, with its figures and its words.
 import browser
+import icons { Icon }
 import extra/zoomable { Zoom, Zoomable }
+import ./dive { Dive }
 import ./food { Prey }
 import ./game
 import ./letters { Letters }
 import ./next_steps { NextSteps }
 import ./paint/poster
 import ./poster_layout
+import ./rival { Outcome }
 
 const most_sharpness = 2.5
 
@@ -25,6 +28,7 @@ pub view Summary() {
       <h1 tabindex="-1" autofocus>
         if game.dive.is_finished() { "A well-fed octopus" } else { "Your dive so far" }
       </h1>
+      if game.outcome is some(outcome) { <Scores outcome={outcome}/> }
       <Figures/>
       <p>
         match game.record {
@@ -33,7 +37,13 @@ pub view Summary() {
         }
       </p>
       <NextSteps/>
-      <WordList/>
+      <WordList dive={game.dive} label="Your words"/>
+      if game.outcome is some(outcome) {
+        <div class="rival-words">
+          <h2>"The rival's words"</h2>
+          <WordList dive={outcome.rival_dive} label="The rival's words"/>
+        </div>
+      }
     </section>
   </div>
 }
@@ -49,6 +59,8 @@ view Poster() {
     min(1.2 * @pixel_ratio, most_sharpness)
   }
 
+  live description = game.outcome.map(outcome => "{@caption} · {outcome.sentence()}") else @caption
+
   <Zoomable
     label="The ribbon of your dive"
     zoom={edit @zoom}
@@ -58,11 +70,11 @@ view Poster() {
   >
     <canvas
       id="poster"
-      key="{@sharpness}"
+      key="{@sharpness} {@description}"
       width={poster_layout.size.x * @sharpness}
       height={poster_layout.size.y * @sharpness}
       role="img"
-      aria-label={@caption}
+      aria-label={@description}
       on.mount={paint(element)}
     ></canvas>
   </Zoomable>
@@ -72,7 +84,17 @@ fn paint(canvas: HTMLCanvasElement) {
   pen = canvas.get_context("2d") else return
   scale = F64(canvas.width) / poster_layout.size.x
   pen.scale(scale, scale)
-  poster.paint(pen, game.dive, @caption)
+  poster.paint(pen, game.dive, @caption, game.outcome)
+}
+
+view Scores(outcome: Outcome) {
+  <div class="outcome" class.won={outcome.verdict == :win}>
+    <h2>
+      <Icon name={if outcome.verdict == :win { icons.trophy } else { icons.ghost }}/>
+      {outcome.sentence()}
+    </h2>
+    <p>"A score is words plus hints, and the lower wins. The pale ribbon is the rival's."</p>
+  </div>
 }
 
 view Figures() {
@@ -86,9 +108,9 @@ view Figures() {
   </dl>
 }
 
-view WordList() {
-  <ol aria-label="Your words">
-    for stroke in game.dive.strokes key stroke.word {
+view WordList(dive: Dive, label: Str) {
+  <ol aria-label={label}>
+    for stroke in dive.strokes key stroke.word {
       <li>
         <span class="word"><Letters word={stroke.word} layout={stroke.layout}/></span>
         if stroke.bite is not none { <small>" caught the {stroke.food.prey.label}"</small> }

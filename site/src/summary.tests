@@ -1,6 +1,10 @@
 import test_tabs { BrowserTab, TestColor, becomes_true, css, wait }
 import ./band
-import ./helpers { dive_after, enter, open_canyon, swim_words, tint, whole_dive }
+import ./camera { Camera }
+import ./helpers {
+  best_dive, challenge_link, dive_after, enter, open_canyon, open_link, rival_gauge, text_of, tint,
+  whole_dive,
+}
 import ./vector { Vector }
 
 with test_tabs
@@ -107,4 +111,97 @@ test "a word is listed with the sides that it was played on" {
   enter(tab, "waters")
   tab.click("Ribbon")
   expect tab.texts(css(".word .fin-left")).join("") == "waterae"
+}
+
+fn finish(tab: BrowserTab, words: Str) {
+  for word in words.words() { enter(tab, word) }
+  tab.click("Ribbon")
+}
+
+fn listed(tab: BrowserTab, label: Str) -> Text {
+  tab.texts(css("ol[aria-label=\"{label}\"] .word")).join(" ")
+}
+
+test "a race is lost by hints, drawn on equal scores, and won on the lower" {
+  set_time_limit(240s)
+  tab = open_link(challenge_link(whole_dive))
+  tab.resize(400, 700)
+  for word in best_dive.words() {
+    tab.click("Hint")
+    expect tab.value("Your word") == word
+    tab.press("enter")
+  }
+
+  tab.click("Ribbon")
+  expect text_of(tab, ".outcome h2") == "You lose, 16 to 13"
+  expect tab.is_visible("Finish canyon 7 with no hints to set a record.")
+  tab.click("Dive again")
+  finish(tab, whole_dive)
+  expect text_of(tab, ".outcome h2") == "It's a draw, 13 to 13"
+
+  tab.click("Dive again")
+  for word in best_dive.words() { enter(tab, word) }
+  expect becomes_true(20s, () => rival_gauge(tab)[2] == "5 of 8")
+  wait(2s)
+  expect text_of(tab, ".outcome h2") == "You win, 8 to 13"
+  expect tab.is_visible("Your best in canyon 7 is 8 words.")
+  expect listed(tab, "Your words") == best_dive and listed(tab, "The rival's words") == whole_dive
+
+  tab.click("Copy challenge link")
+  expect tab.copied()?.ends_with(challenge_link(best_dive)) == true
+  tab.click("Copy canyon link")
+  expect tab.copied()?.ends_with("/?canyon=7") == true
+}
+
+test "the rival's hints count against it" {
+  set_time_limit(120s)
+  tab = open_link(challenge_link(best_dive, hints: 8))
+  finish(tab, whole_dive)
+  tab.reload()
+  expect tab.name_of(css("#poster"))
+    == "Canyon 7 · 8 of 8 eaten · 13 words · 0 hints · You win, 13 to 16"
+  expect tab.is_visible("Your best in canyon 7 is 13 words.")
+  expect not tab.overflows_horizontally(css("html, .summary, section"))
+}
+
+// Whether a letter shows at the middle of each piece of the rival's ribbon that's clear of the
+// player's, and whether the result is written in gold.
+fn race_on_poster(tab: BrowserTab, dive: Dive, rival: Dive, lens: Camera) -> (Set<Bool>, Bool) {
+  own = band.pieces(dive).map(piece => piece.center())
+  clear = band.pieces(rival)
+    .map(piece => piece.center())
+    .filter(center => own.all(other => (other - center).length() > 90.0))
+
+  letters = clear.map(center => {
+    colors = colors_along(tab, lens.pixel_of(center) - Vector(6.0, 0.0), 12)
+    colors.any(color => color.r > 120 and color.g > 120)
+  })
+
+  (Set.of(letters), colors_along(tab, Vector(40.0, 1268.0), 120).map(tint).has("gold"))
+}
+
+test "the picture has the rival's whole ribbon and the result, until Stop racing" {
+  set_time_limit(180s)
+  (dive, rival) = (dive_after(best_dive), dive_after(whole_dive))
+  tab = open_link(challenge_link(whole_dive))
+  tab.set_reduced_motion(true)
+  finish(tab, best_dive)
+  lens = poster_layout.camera_for(dive, rival: rival)
+  expect race_on_poster(tab, dive, rival, lens) == (Set.of([true]), true)
+
+  tab.click("Stop racing")
+  expect race_on_poster(tab, dive, rival, lens) == (Set.of([false]), false)
+  expect tab.texts(css("h2")) == [] and tab.texts(css(".word")).join(" ") == best_dive
+}
+
+test "an unfinished dive's picture is the same with a rival as without one" {
+  set_time_limit(120s)
+  pictures = ["/?canyon=7", challenge_link(whole_dive)].map(link => {
+    tab = open_link(link)
+    finish(tab, "island water")
+    expect tab.texts(css("h2")) == [] and tab.texts(css(".word")) == ["island", "water"]
+    colors_along(tab, Vector(550.0, 640.0), 300)
+  })
+
+  expect pictures[0] == pictures[1]
 }

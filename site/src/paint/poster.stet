@@ -2,8 +2,9 @@
 import browser
 import ../band
 import ../dive { Dive, Stroke }
-import ../playback { Playhead }
+import ../playback { Playhead, Swimmer }
 import ../poster_layout { Label, size }
+import ../rival { Outcome }
 import ../vector { Vector }
 import ./brush { Pen, abyss, fin_color, foam }
 import ./octopus
@@ -13,11 +14,11 @@ import ./scenery
 
 const inset = 40.0
 
-pub fn paint(pen: Pen, dive: Dive, caption: Str) {
+pub fn paint(pen: Pen, dive: Dive, caption: Str, outcome: Outcome?) {
   // Each word is written once, at its own label.
   claim paint_label.calls.size == dive.strokes.size
   claim before paint_label(_, label, stroke) {
-    poster_layout.labels(dive).get(paint_label.calls.size)?.stroke == label.stroke
+    poster_layout.labels(dive, rival: outcome?.rival_dive).get(paint_label.calls.size)?.stroke == label.stroke
       and dive.strokes.get(label.stroke) == stroke
   }
 
@@ -25,37 +26,56 @@ pub fn paint(pen: Pen, dive: Dive, caption: Str) {
   claim paint_dive.calls.size == 1
   claim before paint_dive(_, painted) { painted == dive }
 
-  camera = poster_layout.camera_for(dive)
+  // So is the rival's, if a race has ended, and it goes underneath.
+  claim paint_rival.calls.size == if outcome is none { 0 } else { 1 }
+  claim before paint_rival(_, painted) { painted == outcome?.rival_dive and paint_dive.calls.size == 0 }
+
+  rival = outcome?.rival_dive
+  camera = poster_layout.camera_for(dive, rival: rival)
   scenery.paint(pen, camera, dive.canyon, 0.0)
 
   // The canyon is dimmed, so that the ribbon is the light in it.
   pen.fill_style = abyss.css(0.25)
   pen.fill_rect(0, 0, size.x, size.y)
 
-  for label in poster_layout.labels(dive) { paint_label(pen, label, dive.strokes[label.stroke]) }
+  for label in poster_layout.labels(dive, rival: rival) { paint_label(pen, label, dive.strokes[label.stroke]) }
+
+  // The glow goes first, or it would wash out the rival's ribbon.
+  brush.through(pen, camera, () => ribbon.paint_glow(pen, band.pieces(dive)))
+  if rival is some(raced) { brush.through(pen, camera, () => paint_rival(pen, raced)) }
   brush.through(pen, camera, () => paint_dive(pen, dive))
   paint_title(pen, caption)
+  if outcome is some(ended) { paint_outcome(pen, ended) }
+}
+
+fn paint_rival(pen: Pen, rival: Dive) {
+  claim ribbon.paint_pale.calls.size == 1
+  claim before ribbon.paint_pale(_, drawn) { band.keys_of(drawn) == playback.keys_typed(rival.strokes) }
+
+  octopus.paint_ghost(pen, past_the_end(rival), 0.0)
+  ribbon.paint_pale(pen, band.pieces(rival))
+}
+
+// An octopus is a little past the end of its ribbon, where it hides no letter.
+fn past_the_end(dive: Dive) -> Swimmer {
+  flaps = playback.all_flaps(dive)
+  var swimmer = playback.swimmer(flaps, Playhead(flaps.size))
+  swimmer.position += Vector.along(swimmer.angle) * 105.0
+  swimmer
 }
 
 fn paint_dive(pen: Pen, dive: Dive) {
   claim ribbon.paint.calls.size == 1
   claim before ribbon.paint(_, drawn) { band.keys_of(drawn) == playback.keys_typed(dive.strokes) }
 
-  pieces = band.pieces(dive)
-  ribbon.paint_glow(pen, pieces)
-
-  // The octopus is a little past the end of the ribbon, where it hides no letter.
-  flaps = playback.all_flaps(dive)
-  var swimmer = playback.swimmer(flaps, Playhead(flaps.size))
-  swimmer.position += Vector.along(swimmer.angle) * 105.0
-  octopus.paint(pen, swimmer, 0.0)
+  octopus.paint(pen, past_the_end(dive), 0.0)
 
   for stroke in dive.strokes.filter(stroke => stroke.bite is not none) {
     prey.paint_reach(pen, stroke.food.prey, Vector.at(stroke.food.at), true)
     prey.paint(pen, stroke.food.prey, Vector.at(stroke.food.at), 0.0)
   }
 
-  ribbon.paint(pen, pieces)
+  ribbon.paint(pen, band.pieces(dive))
 }
 
 fn paint_label(pen: Pen, label: Label, stroke: Stroke) {
@@ -88,4 +108,11 @@ fn paint_title(pen: Pen, caption: Str) {
   pen.text_align = :right
   pen.fill_style = foam.css(0.85)
   pen.fill_text(caption, size.x - inset, 68)
+}
+
+fn paint_outcome(pen: Pen, outcome: Outcome) {
+  pen.font = "italic 700 34px 'Iowan Old Style', Palatino, Georgia, serif"
+  pen.text_align = :left
+  pen.fill_style = (if outcome.verdict == :win { brush.gold } else { brush.pale }).css()
+  pen.fill_text(outcome.sentence(), inset, size.y - 24.0)
 }

@@ -33,6 +33,26 @@ pub fn paint(pen: Pen, pieces: [Piece]) {
   }
 }
 
+// A rival's ribbon has no glow, and no colors for its sides.
+pub fn paint_pale(pen: Pen, pieces: [Piece]) {
+  claim brush.letter.calls.size == pieces.size
+  claim before brush.letter(_, letter, _, _, _) {
+    pieces.get(brush.letter.calls.size)?.letter == letter
+  }
+
+  for piece in pieces { paint_gauze(pen, piece) }
+  for piece in pieces { brush.letter(pen, piece.letter, piece.center(), 30, brush.pale.css(0.85)) }
+}
+
+fn paint_gauze(pen: Pen, piece: Piece) {
+  brush.polyline(pen, piece.outline())
+  brush.fill(pen, brush.pale.css(0.2))
+  for way in [-1.0, 1.0] {
+    brush.polyline(pen, piece.edge(way))
+    brush.stroke(pen, brush.pale.css(0.7), 3.0)
+  }
+}
+
 // In play the ribbon is only a faint wake, so that it isn't mistaken for the preview.
 pub fn paint_wake(pen: Pen, pieces: [Piece]) {
   for piece in pieces {
