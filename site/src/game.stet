@@ -211,6 +211,6 @@ pub fn play_draft() {
   save_dive()
   if @dive.is_finished() {
     (finished, hints) = (@dive, @hints_taken)
-    @records.change(it => it.enter(finished, hints))
+    @records.change(it => it.enter(finished, hints, vocabulary.words))
   }
 }

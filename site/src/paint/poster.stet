@@ -30,7 +30,7 @@ pub fn paint(pen: Pen, dive: Dive, caption: Str, outcome: Outcome?) {
   claim paint_rival.calls.size == if outcome is none { 0 } else { 1 }
   claim before paint_rival(_, painted) { painted == outcome?.rival_dive and paint_dive.calls.size == 0 }
 
-  rival = outcome?.rival_dive
+  rival = copy outcome?.rival_dive
   camera = poster_layout.camera_for(dive, rival: rival)
   scenery.paint(pen, camera, dive.canyon, 0.0)
 
