@@ -20,6 +20,7 @@ header {
 }
 
 hgroup { flex: 1 }
+.buttons { display: flex }
 h1 { margin: 0; font-size: 1.6rem; font-style: italic; white-space: nowrap }
 h1 span { color: var(--fin) }
 hgroup p { margin: 0; color: #b9c8e6; font-size: 0.8rem }

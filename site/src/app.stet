@@ -4,13 +4,14 @@ import ./game
 import ./gauges { Gauges, RivalGauge }
 import ./helm { Helm }
 import ./lesson { Lesson }
+import ./logbook_dialog { LogbookButton, LogbookDialog }
 import ./race
 import ./sound { MuteButton }
 import ./stage { Stage }
 import ./summary { Summary }
 import ./word_form
 
-live takes_keys = not game.shows_ribbon and not race.start.running
+live takes_keys = game.is_in_view and not race.start.running
 
 view Page() {
   <main class="dark" on.keydown={if @takes_keys { word_form.take_stray_key(event) }}>
@@ -27,6 +28,7 @@ view Page() {
       if game.dive.strokes.is_empty() { <Lesson/> }
       <Helm/>
     }
+    if game.shows_logbook { <LogbookDialog/> }
     <dialog.ConfirmDialog/>
     <toasts.ToastList/>
   </main>
@@ -39,6 +41,6 @@ view Masthead() {
       <p>"Canyon {game.dive.canyon.number}"</p>
     </hgroup>
     <Gauges/>
-    <MuteButton/>
+    <div class="buttons"><LogbookButton/><MuteButton/></div>
   </header>
 }

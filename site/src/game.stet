@@ -45,6 +45,8 @@ var ghost_playhead = ghost_goal()
 pub var catches_on_arrival = @dive.catches()
 
 pub var shows_ribbon = @dive.is_finished()
+pub live shows_logbook = router.fragment() == "logbook"
+pub live is_in_view = not @shows_ribbon and not @shows_logbook
 
 pub live flaps = playback.all_flaps(@dive)
 pub live flaps_done = @playhead.flaps_done
@@ -64,7 +66,12 @@ pub live is_on_target = @refusal is none and @dive.would_catch(@draft, @layout)
 pub live completions = advice.completions(@dive, @draft)
 
 pub live is_muted = @settings.value.is_muted
+pub live all_records = @records.value
 pub live record = @records.value.fewest_words.get(@dive.canyon.number)
+
+pub fn kept_dive(number: CanyonNumber) -> Rival? {
+  @records.value.kept_dive(number, vocabulary.words)
+}
 
 pub fn asked_canyon() -> CanyonNumber? { CanyonNumber.of(try router.query("canyon")?.to_int()) }
 
@@ -143,19 +150,22 @@ pub fn stop_racing() {
   save_dive()
 }
 
-// Back can change the address without loading the page again.
+// Back and the logbook's links change the address without loading the page again.
 task follow_address {
   restart on router.query("canyon")
 
   saved = opening_dive()
   if saved.canyon == @dive.canyon.number { return }
   load_dive(saved)
-  @shows_ribbon = @dive.is_finished()
+  arrive()
 }
 
-// A swim waits while the ribbon hides it, so that each flap is seen.
+// Shows the screen that a link to this canyon would open on.
+pub fn arrive() { @shows_ribbon = @dive.is_finished() }
+
+// A swim waits while the ribbon or the logbook hides it, so that each flap is seen.
 task swim_along {
-  run while @is_anyone_swimming and not @shows_ribbon
+  run while @is_anyone_swimming and @is_in_view
 
   var last_frame = await Window.next_frame()
   loop {

@@ -52,6 +52,12 @@ pub fn enter(tab: BrowserTab, word: Str) {
   tab.press("enter")
 }
 
+// Enters the words, and goes to the ribbon without waiting.
+pub fn finish(tab: BrowserTab, words: Str) {
+  for word in words.words() { enter(tab, word) }
+  tab.click("Ribbon")
+}
+
 // Enters the words, and waits until they've been swum.
 pub fn swim_words(tab: BrowserTab, words: Str) {
   for word in words.words() { enter(tab, word) }

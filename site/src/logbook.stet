@@ -66,6 +66,21 @@ pub SavedDives is Json
 pub data Records { fewest_words: Map<Int, Int> = Map(), dives: Map<Int, List<SavedWord>> = Map() }
 pub Records is Json
 
+// The logbook's rows.
+pub fn Records.listed(self, today: CanyonNumber) -> List<CanyonNumber> {
+  claim result.first() == today
+  claim every number: CanyonNumber {
+    result.has(number) == (number == today or @fewest_words.has(number))
+  }
+
+  claim every at in 1..result.size {
+    result[at] != today and (at == 1 or result[at - 1] <= result[at])
+  }
+
+  others = @fewest_words.keys().filter_map(number => CanyonNumber.of(number))
+  [today] + others.filter(number => number != today).sorted()
+}
+
 // What's saved may have been changed by hand, or have a word that has since left the vocabulary.
 pub fn Records.kept_dive(self, number: CanyonNumber, vocabulary: [Text]) -> Rival? {
   claim if result is some(kept) {

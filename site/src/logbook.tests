@@ -83,3 +83,9 @@ test "a saved dive that isn't its record's, or no longer plays, counts as none a
   records.enter(dive_after(best_dive), 0, vocabulary.words)
   expect kept_in_7(records) == dive_after(best_dive)
 }
+
+test "the logbook lists the day's canyon once, and then the others in the order of their numbers" {
+  records = Records { fewest_words: Map.of([100, 7, 60, 0, 20], number => (number, 9)) }
+  expect records.listed(60) == [60, 7, 20, 100] and records.listed(8) == [8, 7, 20, 60, 100]
+  expect Records {}.listed(60) == [60]
+}

@@ -15,6 +15,7 @@ pub action start(rival: Rival) {
   saved = game.saved_in(number)
   if saved.rival == rival.saved() {
     router.replace("?canyon={number}")
+    game.arrive()
   } else if await may_replace(saved) {
     game.begin(SavedDive { canyon: number, rival: rival.saved() })
   }

@@ -12,9 +12,9 @@ pub type Rival { pub readonly dive: Dive, pub readonly hints: Size }
 pub fn Rival.score(self) -> Int { @dive.strokes.size + @hints }
 
 pub table Verdict | label: Str {
-  win  | "You win"
-  draw | "It's a draw"
-  loss | "You lose"
+  win             | "You win"
+  draw            | "It's a draw"
+  loss            | "You lose"
 }
 
 // How a race ended. The ribbon gets the rival's words only from this.
@@ -26,7 +26,7 @@ pub type Outcome {
 }
 
 pub fn Rival.outcome(self, own: Dive, own_hints: Size) -> Outcome? {
-  claim (result is some(_)) == (courses_eaten(own.strokes) == 8)
+  claim (result is not none) == (courses_eaten(own.strokes) == 8)
   claim if result is some(outcome) {
     (mine, theirs) = (own.strokes.size + own_hints, @dive.strokes.size + @hints)
     outcome.own_score == mine
@@ -38,8 +38,14 @@ pub fn Rival.outcome(self, own: Dive, own_hints: Size) -> Outcome? {
 
   if not own.is_finished() { return none }
   own_score = own.strokes.size + own_hints
-  verdict: Verdict =
-    if own_score < @score() { :win } else if own_score == @score() { :draw } else { :loss }
+  verdict: Verdict = if own_score < @score() {
+    :win
+  } else if own_score == @score() {
+    :draw
+  } else {
+    :loss
+  }
+
   Outcome { verdict, own_score, rival_score: @score(), rival_dive: @dive }
 }
 

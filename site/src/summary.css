@@ -9,6 +9,7 @@
 
 section { display: flex; flex-direction: column; gap: 1.25rem; padding: 2rem; overflow-y: auto }
 
+header { display: flex; justify-content: space-between; align-items: center }
 h1 { margin: 0; font-size: 2rem; font-style: italic; outline: none }
 
 dl { display: flex; justify-content: space-between; gap: 0.75rem; margin: 0 }

@@ -6,6 +6,7 @@ import ./dive { Dive }
 import ./food { Prey }
 import ./game
 import ./letters { Letters }
+import ./logbook_dialog { LogbookButton }
 import ./next_steps { NextSteps }
 import ./paint/poster
 import ./poster_layout
@@ -24,10 +25,13 @@ pub view Summary() {
   <div class="summary">
     <div class="picture"><Poster/></div>
     <section>
-      // The focus goes here and not to a button, which a late Enter or Space would press.
-      <h1 tabindex="-1" autofocus>
-        if game.dive.is_finished() { "A well-fed octopus" } else { "Your dive so far" }
-      </h1>
+      <header>
+        // The focus goes here and not to a button, which a late Enter or Space would press.
+        <h1 tabindex="-1" autofocus>
+          if game.dive.is_finished() { "A well-fed octopus" } else { "Your dive so far" }
+        </h1>
+        <LogbookButton/>
+      </header>
       if game.outcome is some(outcome) { <Scores outcome={outcome}/> }
       <Figures/>
       <p>

@@ -2,7 +2,7 @@ import test_tabs { BrowserTab, TestColor, becomes_true, css, wait }
 import ./band
 import ./camera { Camera }
 import ./helpers {
-  best_dive, challenge_link, dive_after, enter, open_canyon, open_link, rival_gauge, text_of, tint,
+  best_dive, challenge_link, dive_after, enter, finish, open_canyon, open_link, rival_gauge, text_of, tint,
   whole_dive,
 }
 import ./vector { Vector }
@@ -111,11 +111,6 @@ test "a word is listed with the sides that it was played on" {
   enter(tab, "waters")
   tab.click("Ribbon")
   expect tab.texts(css(".word .fin-left")).join("") == "waterae"
-}
-
-fn finish(tab: BrowserTab, words: Str) {
-  for word in words.words() { enter(tab, word) }
-  tab.click("Ribbon")
 }
 
 fn listed(tab: BrowserTab, label: Str) -> Text {

@@ -18,7 +18,8 @@ pub fn paint(pen: Pen, dive: Dive, caption: Str, outcome: Outcome?) {
   // Each word is written once, at its own label.
   claim paint_label.calls.size == dive.strokes.size
   claim before paint_label(_, label, stroke) {
-    poster_layout.labels(dive, rival: outcome?.rival_dive).get(paint_label.calls.size)?.stroke == label.stroke
+    poster_layout.labels(dive, rival: outcome?.rival_dive).get(paint_label.calls.size)?.stroke
+        == label.stroke
       and dive.strokes.get(label.stroke) == stroke
   }
 
@@ -28,7 +29,9 @@ pub fn paint(pen: Pen, dive: Dive, caption: Str, outcome: Outcome?) {
 
   // So is the rival's, if a race has ended, and it goes underneath.
   claim paint_rival.calls.size == if outcome is none { 0 } else { 1 }
-  claim before paint_rival(_, painted) { painted == outcome?.rival_dive and paint_dive.calls.size == 0 }
+  claim before paint_rival(_, painted) {
+    painted == outcome?.rival_dive and paint_dive.calls.size == 0
+  }
 
   rival = copy outcome?.rival_dive
   camera = poster_layout.camera_for(dive, rival: rival)
@@ -38,7 +41,9 @@ pub fn paint(pen: Pen, dive: Dive, caption: Str, outcome: Outcome?) {
   pen.fill_style = abyss.css(0.25)
   pen.fill_rect(0, 0, size.x, size.y)
 
-  for label in poster_layout.labels(dive, rival: rival) { paint_label(pen, label, dive.strokes[label.stroke]) }
+  for label in poster_layout.labels(dive, rival: rival) {
+    paint_label(pen, label, dive.strokes[label.stroke])
+  }
 
   // The glow goes first, or it would wash out the rival's ribbon.
   brush.through(pen, camera, () => ribbon.paint_glow(pen, band.pieces(dive)))
@@ -50,7 +55,9 @@ pub fn paint(pen: Pen, dive: Dive, caption: Str, outcome: Outcome?) {
 
 fn paint_rival(pen: Pen, rival: Dive) {
   claim ribbon.paint_pale.calls.size == 1
-  claim before ribbon.paint_pale(_, drawn) { band.keys_of(drawn) == playback.keys_typed(rival.strokes) }
+  claim before ribbon.paint_pale(_, drawn) {
+    band.keys_of(drawn) == playback.keys_typed(rival.strokes)
+  }
 
   octopus.paint_ghost(pen, past_the_end(rival), 0.0)
   ribbon.paint_pale(pen, band.pieces(rival))

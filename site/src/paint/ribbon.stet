@@ -41,7 +41,9 @@ pub fn paint_pale(pen: Pen, pieces: [Piece]) {
   }
 
   for piece in pieces { paint_gauze(pen, piece) }
-  for piece in pieces { brush.letter(pen, piece.letter, piece.center(), 30, brush.pale.css(0.85)) }
+  for piece in pieces {
+    brush.letter(pen, piece.letter, piece.center(), 30, brush.pale.css(0.85))
+  }
 }
 
 fn paint_gauze(pen: Pen, piece: Piece) {

@@ -1,0 +1,73 @@
+// The list of canyons and their records. It's in the address, so that Back closes it.
+import fields
+import icons { Icon }
+import router
+import extra/data_table
+import widgets/dialog
+import ./canyon { CanyonNumber, canyon_of_the_day }
+import ./game
+import ./race
+
+data Entry { canyon: CanyonNumber }
+Entry is fields.Fields
+
+pub view LogbookButton() {
+  <button class="ghost opener" aria-label="Logbook" on.click={router.step("#logbook")}>
+    <Icon name={icons.book_open}/><span class="wide-only">"Logbook"</span>
+  </button>
+}
+
+fn close() { router.return_to(router.with_current_query("?")) }
+
+pub view LogbookDialog() {
+  var today = canyon_of_the_day(Clock.now())
+
+  live entries = game.all_records.listed(@today).map(canyon => Entry { canyon })
+  live columns = [
+    data_table.column("name", "Canyon", has_data: false),
+    data_table.column("record", "Record", has_data: false),
+    data_table.actions_column("Your best dive", width: 100),
+  ]
+
+  live table = data_table.table(@entries, entry => "{entry.canyon}", @columns)
+
+  <dialog.Dialog class="logbook" aria-label="Logbook" on.close={close()}>
+    <header>
+      <h2>"Logbook"</h2>
+      <button class="ghost icon" aria-label="Close" on.click={close()}>
+        <Icon name={icons.x}/>
+      </button>
+    </header>
+    <p>
+      "Finish a canyon with no hints to set its record. Your best dive is kept, for you to race."
+    </p>
+    <data_table.Table table={@table} label="Canyons" cards={false}>
+      view cell(entry, field) {
+        match field {
+          "name" => {
+            <a href="?canyon={entry.canyon}" on.click={game.arrive()}>"Canyon {entry.canyon}"</a>
+            if entry.canyon == @today { <small>"Today"</small> }
+          }
+          "record" => <Record number={entry.canyon}/>
+          else => <KeptDive number={entry.canyon}/>
+        }
+      }
+    </data_table.Table>
+    if @table.page_count > 1 { <data_table.Footer table={@table}/> }
+  </dialog.Dialog>
+}
+
+view Record(number: CanyonNumber) {
+  match game.all_records.fewest_words.get(number) {
+    some(words) => <span class="record">"{words} words"</span>
+    none => <span class="muted">"None yet"</span>
+  }
+}
+
+view KeptDive(number: CanyonNumber) {
+  if game.kept_dive(number) is some(kept) {
+    <div class="offers">
+      <button class="small primary" on.click={race.start(kept)}>"Race"</button>
+    </div>
+  }
+}

@@ -1,0 +1,143 @@
+import test_tabs { BrowserTab, css, in_row, open_blank_tab, wait }
+import ./helpers {
+  best_dive, challenge_link, enter, finish, mixed_dive, open_canyon, open_link, rival_gauge,
+  text_of, whole_dive,
+}
+
+with test_tabs
+
+fn rows(tab: BrowserTab) -> List<Text> { tab.texts(css("tbody tr")) }
+
+// The test's clock is on March 1, 2027.
+const todays_row = "Canyon 60 Today None yet"
+
+// A new tab in canyon 8, in a browser whose record for canyon 7 was set in one that's been closed.
+fn open_with_record() -> BrowserTab {
+  first = open_canyon()
+  finish(first, whole_dive)
+  first.close()
+  open_link("/?canyon=8")
+}
+
+test "the logbook opens before the first word, keeps the keys, and closes in each usual way" {
+  tab = open_canyon()
+  tab.click("Logbook")
+  expect rows(tab) == [todays_row]
+  for key in ["a", "?"] { tab.press(key) }
+  match each("button", "escape", "back") {
+    "button" => tab.click("Close")
+    "escape" => tab.press("escape")
+    else => tab.back()
+  }
+
+  expect rows(tab) == [] and tab.address() == "/?canyon=7" and tab.value("Your word") == ""
+}
+
+test "a swim waits while the logbook is open" {
+  tab = open_canyon()
+  enter(tab, "island")
+  tab.click("Logbook")
+  wait(3s)
+  tab.click("Close")
+  expect text_of(tab, ".flapping") == "i"
+}
+
+test "Race leaves the dive in another canyon alone, and beating the rival doesn't change it" {
+  set_time_limit(180s)
+  tab = open_with_record()
+  enter(tab, "water")
+  tab.click("Logbook")
+  expect rows(tab) == [todays_row, "Canyon 7 13 words Race"]
+  tab.click("Race")
+  expect tab.address() == "/?canyon=7" and rival_gauge(tab) == ["13", "0 m", "0 of 8"]
+  finish(tab, best_dive)
+  expect text_of(tab, ".outcome h2") == "You win, 8 to 13"
+  tab.click("Dive again")
+  expect rival_gauge(tab)[0] == "13"
+
+  // The kept dive is now another rival.
+  tab.click("Logbook")
+  expect rows(tab)[1] == "Canyon 7 8 words Race"
+  tab.click("Race")
+  expect rival_gauge(tab)[0] == "8"
+  tab.visit("/?canyon=8")
+  expect text_of(tab, "#words") == "1" and rival_gauge(tab) == []
+}
+
+test "Race asks about the dive in its own canyon, unless that's the same race" {
+  set_time_limit(180s)
+  tab = open_with_record()
+  tab.visit("/?canyon=7")
+  enter(tab, "water")
+  tab.visit("/?canyon=8")
+  for button in ["Logbook", "Race", "Keep my dive", "Canyon 7"] { tab.click(button) }
+  expect text_of(tab, "#words") == "1" and rival_gauge(tab) == []
+  for button in ["Logbook", "Race", "Start the race"] { tab.click(button) }
+  expect text_of(tab, "#words") == "0"
+
+  for key in ["t", "o", "enter"] { tab.press(key) }
+  for button in ["Ribbon", "Logbook", "Race"] { tab.click(button) }
+  expect text_of(tab, "#words") == "1" and rival_gauge(tab)[0] == "13"
+  for button in ["Logbook", "Canyon 60", "Logbook", "Race"] { tab.click(button) }
+  expect text_of(tab, "#words") == "1" and rival_gauge(tab)[0] == "13"
+}
+
+test "a row opens its canyon as its link would, with any race or finished ribbon" {
+  set_time_limit(180s)
+  tab = open_link("/")
+  enter(tab, "moon")
+  tab.visit(challenge_link(best_dive))
+  finish(tab, whole_dive)
+  for button in ["Logbook", "Canyon 60"] { tab.click(button) }
+  expect tab.address() == "/?canyon=60" and text_of(tab, "hgroup p") == "Canyon 60"
+  expect text_of(tab, "#words") == "1" and rival_gauge(tab) == []
+  for key in ["t", "o", "enter"] { tab.press(key) }
+  for button in ["Ribbon", "Logbook", "Canyon 60"] { tab.click(button) }
+  expect text_of(tab, "#words") == "2"
+  for button in ["Logbook", "Canyon 7"] { tab.click(button) }
+  expect text_of(tab, ".outcome h2") == "You lose, 13 to 8"
+}
+
+test "a record from before the logbook has no dive until one equals it" {
+  set_time_limit(180s)
+  tab = open_canyon()
+  tab.store(:local, "records", `{"fewest_words":[[7,9]]}`)
+  tab.reload()
+  finish(tab, whole_dive)
+  tab.click("Logbook")
+  expect rows(tab) == [todays_row, "Canyon 7 9 words"]
+  for button in ["Close", "Dive again"] { tab.click(button) }
+  for word in mixed_dive.0.words() { enter(tab, word) }
+  tab.type("Keyboard layout", "Dvorak")
+  finish(tab, mixed_dive.1)
+  tab.click("Logbook")
+  expect rows(tab) == [todays_row, "Canyon 7 9 words Race"]
+}
+
+test "of two tabs that finish by turns, the better dive is kept, and an open logbook shows it" {
+  set_time_limit(180s)
+  (slow, fast, reader) = (open_canyon(), open_canyon(), open_link("/"))
+  reader.click("Logbook")
+  for at, word in whole_dive.words().list() {
+    enter(slow, word)
+    if best_dive.words().list().get(at) is some(other) { enter(fast, other) }
+  }
+
+  expect rows(reader) == [todays_row, "Canyon 7 8 words Race"]
+  reader.click("Race")
+  expect rival_gauge(reader)[0] == "8"
+}
+
+test "a long logbook has pages, and fits a phone" {
+  set_time_limit(180s)
+  tab = open_canyon()
+  old_records = List.filled_by(40, at => "[{99_999 - at},112]").join(",")
+  tab.store(:local, "records", "\{\"fewest_words\":[{old_records}]}")
+  finish(tab, whole_dive)
+  tab.resize(321, 640)
+  tab.click("Logbook")
+  expect not tab.overflows_horizontally(css("html, dialog, dialog div"))
+  first_page = rows(tab)
+  tab.click("Next page")
+  expect (first_page + rows(tab))[2..] == List.filled_by(40, at => "Canyon {99_960 + at} 112 words")
+}
