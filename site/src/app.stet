@@ -8,14 +8,16 @@ import ./logbook_dialog { LogbookButton, LogbookDialog }
 import ./race
 import ./sound { MuteButton }
 import ./stage { Stage }
-import ./summary { Summary }
+import ./summary { KeptSummary, Summary }
 import ./word_form
 
 live takes_keys = game.is_in_view and not race.start.running
 
 view Page() {
   <main class="dark" on.keydown={if @takes_keys { word_form.take_stray_key(event) }}>
-    if game.shows_ribbon {
+    if game.kept_in_view is some(kept) {
+      <KeptSummary kept={kept}/>
+    } else if game.shows_ribbon {
       <Summary/>
     } else {
       <div class="sea" class.racing={game.opponent is not none}>
@@ -28,7 +30,7 @@ view Page() {
       if game.dive.strokes.is_empty() { <Lesson/> }
       <Helm/>
     }
-    if game.shows_logbook { <LogbookDialog/> }
+    if game.is_in_logbook and game.kept_in_view is none { <LogbookDialog/> }
     <dialog.ConfirmDialog/>
     <toasts.ToastList/>
   </main>

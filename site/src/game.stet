@@ -45,8 +45,13 @@ var ghost_playhead = ghost_goal()
 pub var catches_on_arrival = @dive.catches()
 
 pub var shows_ribbon = @dive.is_finished()
-pub live shows_logbook = router.fragment() == "logbook"
-pub live is_in_view = not @shows_ribbon and not @shows_logbook
+
+// The address ends in #logbook for the list, and in #logbook=7 for the dive that's kept for
+// canyon 7.
+pub live is_in_logbook = router.fragment().cut('=').0 == "logbook"
+pub live kept_in_view = asked_kept_dive()
+
+pub live is_in_view = not @shows_ribbon and not @is_in_logbook
 
 pub live flaps = playback.all_flaps(@dive)
 pub live flaps_done = @playhead.flaps_done
@@ -67,10 +72,19 @@ pub live completions = advice.completions(@dive, @draft)
 
 pub live is_muted = @settings.value.is_muted
 pub live all_records = @records.value
-pub live record = @records.value.fewest_words.get(@dive.canyon.number)
 
 pub fn kept_dive(number: CanyonNumber) -> Rival? {
   @records.value.kept_dive(number, vocabulary.words)
+}
+
+pub fn is_hidden(kept: Rival) -> Bool {
+  saved_in(kept.dive.canyon.number).hides(kept.saved().words, vocabulary.words)
+}
+
+fn asked_kept_dive() -> Rival? {
+  number = try CanyonNumber.of(try router.fragment().strip_prefix("logbook=")?.to_int())
+  kept = try kept_dive(number)
+  if is_hidden(kept) { none } else { kept }
 }
 
 pub fn asked_canyon() -> CanyonNumber? { CanyonNumber.of(try router.query("canyon")?.to_int()) }

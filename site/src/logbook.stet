@@ -57,6 +57,11 @@ pub fn SavedDive.replay(self, vocabulary: [Text]) -> Dive {
   dive
 }
 
+// Whether these are the words of a rival that this dive is still racing, and so mustn't be shown.
+pub fn SavedDive.hides(self, words: [SavedWord], vocabulary: [Text]) -> Bool {
+  @rival is some(raced) and raced.words == words and not @replay(vocabulary).is_finished()
+}
+
 // A tab's dives, by their canyons' numbers.
 pub data SavedDives { by_canyon: Map<Int, SavedDive> = Map() }
 pub SavedDives is Json

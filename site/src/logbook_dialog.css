@@ -11,6 +11,7 @@ p { margin: 0 0 0.75rem; color: #b9c8e6 }
 a { font-weight: 600 }
 small { display: block; color: #b9c8e6 }
 .record { color: var(--gold) }
+.reason { margin-top: 0.2rem; text-align: end; white-space: normal }
 .offers { display: flex; gap: 0.4rem; justify-content: end }
 
 @media (max-width: 620px) {

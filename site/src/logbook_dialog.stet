@@ -17,7 +17,7 @@ pub view LogbookButton() {
   </button>
 }
 
-fn close() { router.return_to(router.with_current_query("?")) }
+pub fn close() { router.return_to(router.with_current_query("?")) }
 
 pub view LogbookDialog() {
   var today = canyon_of_the_day(Clock.now())
@@ -26,7 +26,7 @@ pub view LogbookDialog() {
   live columns = [
     data_table.column("name", "Canyon", has_data: false),
     data_table.column("record", "Record", has_data: false),
-    data_table.actions_column("Your best dive", width: 100),
+    data_table.actions_column("Your best dive", width: 180),
   ]
 
   live table = data_table.table(@entries, entry => "{entry.canyon}", @columns)
@@ -66,8 +66,13 @@ view Record(number: CanyonNumber) {
 
 view KeptDive(number: CanyonNumber) {
   if game.kept_dive(number) is some(kept) {
+    is_hidden = game.is_hidden(kept)
     <div class="offers">
       <button class="small primary" on.click={race.start(kept)}>"Race"</button>
+      <button class="small" disabled={is_hidden} on.click={router.replace("#logbook={number}")}>
+        "See ribbon"
+      </button>
     </div>
+    if is_hidden { <small class="reason">"Hidden while you race it"</small> }
   }
 }

@@ -1,4 +1,4 @@
-import test_tabs { BrowserTab, css, in_row, open_blank_tab, wait }
+import test_tabs { BrowserTab, css, wait }
 import ./helpers {
   best_dive, challenge_link, enter, finish, mixed_dive, open_canyon, open_link, rival_gauge,
   text_of, whole_dive,
@@ -47,7 +47,7 @@ test "Race leaves the dive in another canyon alone, and beating the rival doesn'
   tab = open_with_record()
   enter(tab, "water")
   tab.click("Logbook")
-  expect rows(tab) == [todays_row, "Canyon 7 13 words Race"]
+  expect rows(tab) == [todays_row, "Canyon 7 13 words Race See ribbon"]
   tab.click("Race")
   expect tab.address() == "/?canyon=7" and rival_gauge(tab) == ["13", "0 m", "0 of 8"]
   finish(tab, best_dive)
@@ -57,7 +57,9 @@ test "Race leaves the dive in another canyon alone, and beating the rival doesn'
 
   // The kept dive is now another rival.
   tab.click("Logbook")
-  expect rows(tab)[1] == "Canyon 7 8 words Race"
+  expect rows(tab)[1] == "Canyon 7 8 words Race See ribbon"
+  tab.click("See ribbon")
+  expect tab.texts(css(".word")).join(" ") == best_dive
   tab.click("Race")
   expect rival_gauge(tab)[0] == "8"
   tab.visit("/?canyon=8")
@@ -111,7 +113,7 @@ test "a record from before the logbook has no dive until one equals it" {
   tab.type("Keyboard layout", "Dvorak")
   finish(tab, mixed_dive.1)
   tab.click("Logbook")
-  expect rows(tab) == [todays_row, "Canyon 7 9 words Race"]
+  expect rows(tab) == [todays_row, "Canyon 7 9 words Race See ribbon"]
 }
 
 test "of two tabs that finish by turns, the better dive is kept, and an open logbook shows it" {
@@ -123,7 +125,7 @@ test "of two tabs that finish by turns, the better dive is kept, and an open log
     if best_dive.words().list().get(at) is some(other) { enter(fast, other) }
   }
 
-  expect rows(reader) == [todays_row, "Canyon 7 8 words Race"]
+  expect rows(reader) == [todays_row, "Canyon 7 8 words Race See ribbon"]
   reader.click("Race")
   expect rival_gauge(reader)[0] == "8"
 }
@@ -140,4 +142,44 @@ test "a long logbook has pages, and fits a phone" {
   first_page = rows(tab)
   tab.click("Next page")
   expect (first_page + rows(tab))[2..] == List.filled_by(40, at => "Canyon {99_960 + at} 112 words")
+}
+
+test "See ribbon shows the kept dive and shares it, and leaves the dive under way untouched" {
+  set_time_limit(180s)
+  tab = open_with_record()
+  tab.click("Hint")
+  enter(tab, "water")
+  tab.type("Your word", "isl")
+  for is_by_button in [true, false] {
+    for button in ["Logbook", "See ribbon"] { tab.click(button) }
+    expect tab.texts(css(".word")).join(" ") == whole_dive
+    expect tab.name_of(css("#poster")) == "Canyon 7 · 8 of 8 eaten · 13 words · 0 hints"
+    expect tab.texts(css("dd")) == ["13", "0", "33", "34"]
+    for key in ["a", "?", "enter"] { tab.press(key) }
+    tab.click("Copy challenge link")
+    expect tab.copied()?.ends_with(challenge_link(whole_dive)) == true
+    wait(2s)
+
+    if is_by_button { tab.click("Back to your dive") } else { tab.back() }
+    expect tab.address() == "/?canyon=8" and tab.value("Your word") == "isl"
+    expect text_of(tab, ".flapping") == "w"
+  }
+
+  tab.click("Ribbon")
+  expect tab.texts(css(".word")) == ["water"] and tab.texts(css("dd"))[1] == "1"
+}
+
+test "a kept dive's ribbon is hidden while the tab races it, even from another canyon" {
+  set_time_limit(180s)
+  tab = open_with_record()
+  for button in ["Logbook", "Race", "Logbook"] { tab.click(button) }
+  expect tab.is_disabled("See ribbon") and tab.is_visible("Hidden while you race it")
+  tab.visit("/?canyon=8#logbook=7")
+  expect tab.is_disabled("See ribbon") and tab.texts(css(".word")) == []
+
+  tab.click("Canyon 7")
+  if each(true, false) { tab.click("Stop racing") } else { finish(tab, whole_dive) }
+  for button in ["Logbook", "See ribbon"] { tab.click(button) }
+  expect tab.texts(css("h1")) == ["Your best dive"]
+  expect tab.texts(css(".word")).join(" ") == whole_dive
 }

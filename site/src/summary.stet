@@ -7,52 +7,60 @@ import ./food { Prey }
 import ./game
 import ./letters { Letters }
 import ./logbook_dialog { LogbookButton }
-import ./next_steps { NextSteps }
+import ./next_steps { KeptSteps, NextSteps }
 import ./paint/poster
+import ./playback
 import ./poster_layout
-import ./rival { Outcome }
+import ./rival { Outcome, Rival }
 
 const most_sharpness = 2.5
 
-live caption = [
-  "Canyon {game.dive.canyon.number}",
-  "{game.dive.catches()} of {Prey.all.size} eaten",
-  game.dive.strokes.size.with_noun("word", "words"),
-  game.hints_taken.with_noun("hint", "hints"),
-].join(" · ")
-
 pub view Summary() {
+  heading = if game.dive.is_finished() { "A well-fed octopus" } else { "Your dive so far" }
+
+  <Sheet heading={heading} dive={game.dive} hints={game.hints_taken} outcome={game.outcome}>
+    <NextSteps/>
+  </Sheet>
+}
+
+pub view KeptSummary(kept: Rival) {
+  <Sheet heading="Your best dive" dive={kept.dive} hints={kept.hints} outcome={none}>
+    <KeptSteps kept={kept}/>
+  </Sheet>
+}
+
+view Sheet(heading: Str, dive: Dive, hints: Size, outcome: Outcome?, children: view()) {
+  number = dive.canyon.number
+
   <div class="summary">
-    <div class="picture"><Poster/></div>
+    <div class="picture"><Poster dive={dive} hints={hints} outcome={outcome}/></div>
     <section>
       <header>
         // The focus goes here and not to a button, which a late Enter or Space would press.
-        <h1 tabindex="-1" autofocus>
-          if game.dive.is_finished() { "A well-fed octopus" } else { "Your dive so far" }
-        </h1>
+        <h1 tabindex="-1" autofocus>{heading}</h1>
         <LogbookButton/>
       </header>
-      if game.outcome is some(outcome) { <Scores outcome={outcome}/> }
-      <Figures/>
+      if outcome is some(ended) { <Scores outcome={ended}/> }
+      <Figures dive={dive} hints={hints}/>
       <p>
-        match game.record {
-          some(words) => "Your best in canyon {game.dive.canyon.number} is {words} words."
-          none => "Finish canyon {game.dive.canyon.number} with no hints to set a record."
+        match game.all_records.fewest_words.get(number) {
+          some(words) => "Your best in canyon {number} is {words} words."
+          none => "Finish canyon {number} with no hints to set a record."
         }
       </p>
-      <NextSteps/>
-      <WordList dive={game.dive} label="Your words"/>
-      if game.outcome is some(outcome) {
+      children()
+      <WordList dive={dive} label="Your words"/>
+      if outcome is some(ended) {
         <div class="rival-words">
           <h2>"The rival's words"</h2>
-          <WordList dive={outcome.rival_dive} label="The rival's words"/>
+          <WordList dive={ended.rival_dive} label="The rival's words"/>
         </div>
       }
     </section>
   </div>
 }
 
-view Poster() {
+view Poster(dive: Dive, hints: Size, outcome: Outcome?) {
   var zoom = Zoom.new()
   var pixel_ratio = window.device_pixel_ratio
 
@@ -63,7 +71,21 @@ view Poster() {
     min(1.2 * @pixel_ratio, most_sharpness)
   }
 
-  live description = game.outcome.map(outcome => "{@caption} · {outcome.sentence()}") else @caption
+  live caption = [
+    "Canyon {dive.canyon.number}",
+    "{dive.catches()} of {Prey.all.size} eaten",
+    dive.strokes.size.with_noun("word", "words"),
+    hints.with_noun("hint", "hints"),
+  ].join(" · ")
+
+  live description = outcome.map(ended => "{@caption} · {ended.sentence()}") else @caption
+
+  fn paint(canvas: HTMLCanvasElement) {
+    pen = canvas.get_context("2d") else return
+    scale = F64(canvas.width) / poster_layout.size.x
+    pen.scale(scale, scale)
+    poster.paint(pen, dive, @caption, outcome)
+  }
 
   <Zoomable
     label="The ribbon of your dive"
@@ -84,13 +106,6 @@ view Poster() {
   </Zoomable>
 }
 
-fn paint(canvas: HTMLCanvasElement) {
-  pen = canvas.get_context("2d") else return
-  scale = F64(canvas.width) / poster_layout.size.x
-  pen.scale(scale, scale)
-  poster.paint(pen, game.dive, @caption, game.outcome)
-}
-
 view Scores(outcome: Outcome) {
   <div class="outcome" class.won={outcome.verdict == :win}>
     <h2>
@@ -101,14 +116,15 @@ view Scores(outcome: Outcome) {
   </div>
 }
 
-view Figures() {
-  left_flaps = game.flaps.count(flap => flap.side == :left)
+view Figures(dive: Dive, hints: Size) {
+  flaps = playback.all_flaps(dive)
+  left_flaps = flaps.count(flap => flap.side == :left)
 
   <dl>
-    <div><dt>"Words"</dt><dd>"{game.dive.strokes.size}"</dd></div>
-    <div><dt>"Hints"</dt><dd>"{game.hints_taken}"</dd></div>
+    <div><dt>"Words"</dt><dd>"{dive.strokes.size}"</dd></div>
+    <div><dt>"Hints"</dt><dd>"{hints}"</dd></div>
     <div class="fin-left"><dt>"Left flaps"</dt><dd>"{left_flaps}"</dd></div>
-    <div class="fin-right"><dt>"Right flaps"</dt><dd>"{game.flaps.size - left_flaps}"</dd></div>
+    <div class="fin-right"><dt>"Right flaps"</dt><dd>"{flaps.size - left_flaps}"</dd></div>
   </dl>
 }
 

@@ -2,8 +2,8 @@ import test_tabs { BrowserTab, TestColor, becomes_true, css, wait }
 import ./band
 import ./camera { Camera }
 import ./helpers {
-  best_dive, challenge_link, dive_after, enter, finish, open_canyon, open_link, rival_gauge, text_of, tint,
-  whole_dive,
+  best_dive, challenge_link, dive_after, enter, finish, open_canyon, open_link, rival_gauge,
+  text_of, tint, whole_dive,
 }
 import ./vector { Vector }
 
