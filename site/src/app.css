@@ -7,6 +7,9 @@ main {
 }
 
 .sea { position: relative; flex: 1; min-height: 12rem }
+/* At the bottom, a toast would cover the keys. */
+main:has(.sea) :global(.toasts) { --toasts-inset: 4.5rem 1rem auto auto }
+
 #readings { position: relative }
 
 header {

@@ -1,4 +1,4 @@
-import test_tabs { BrowserTab, css, open_blank_tab, role, wait }
+import test_tabs { BrowserTab, css }
 import ./helpers {
   challenge_code, challenge_link, enter, open_canyon, open_link, rival_gauge, text_of, whole_dive,
   best_dive,
@@ -161,4 +161,11 @@ test "Back from a new canyon, to where a challenge was pasted, shows the address
   for button in ["Ribbon", "New canyon", "Leave"] { tab.click(button) }
   tab.back()
   expect (tab.address(), text_of(tab, "hgroup p")) == ("/?canyon=7", "Canyon 7")
+}
+
+test "the notice about a challenge covers none of a phone's keys" {
+  tab = open_canyon()
+  tab.resize(360, 640)
+  tab.visit(challenge_link("moon"))
+  expect not tab.bounding_box(css(".toast")).overlaps(tab.bounding_box(css(".helm")))
 }
