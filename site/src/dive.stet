@@ -10,6 +10,8 @@ pub data Stroke { word: Text, layout: Layout, flaps: List<Flap>, food: Food, bit
 pub type Refusal = finished | unknown | used
 
 pub type Dive { pub readonly canyon: Canyon, pub readonly strokes: List<Stroke> }
+  // A number always stands for the same canyon.
+  claim @canyon == Canyon(@canyon.number)
   // No word is used twice.
   claim every later in 0..@strokes.size {
     every earlier in 0..later { @strokes[earlier].word != @strokes[later].word }
@@ -60,6 +62,56 @@ pub spec fn is_first_bite(bite: Int?, flaps: [Flap], food: Food) -> Bool {
       and every at in 0..first { not food.is_in_reach(flaps[at].pose.at) }
     none => every flap in flaps { not food.is_in_reach(flap.pose.at) }
   }
+}
+
+// A dive depends only on its canyon, its words and their layouts. So one that's played again from
+// those, as a rival's is, makes the same flaps, chases the same food and catches on the same flaps.
+pub proof fn same_words_swim_alike(first: Dive, again: Dive) {
+  require first.canyon.number == again.canyon.number and first.strokes.size == again.strokes.size
+  require every turn, stroke in first.strokes {
+    stroke.word == again.strokes[turn].word and stroke.layout == again.strokes[turn].layout
+  }
+
+  claim first.strokes == again.strokes
+
+  strokes_agree(first, again, first.strokes.size)
+}
+
+proof fn strokes_agree(first: Dive, again: Dive, words: Int) {
+  require first.canyon == again.canyon and 0 <= words <= first.strokes.size == again.strokes.size
+  require every turn, stroke in first.strokes {
+    stroke.word == again.strokes[turn].word and stroke.layout == again.strokes[turn].layout
+  }
+
+  claim first.strokes[..words] == again.strokes[..words]
+
+  if words > 0 {
+    strokes_agree(first, again, words - 1)
+    (one, other) = (first.strokes[words - 1], again.strokes[words - 1])
+    flaps_agree(
+      one.flaps,
+      other.flaps,
+      pose_after(first.strokes[..words - 1]),
+      first.canyon,
+      one.flaps.size,
+    )
+    prove one.flaps == other.flaps
+    prove one.food == other.food
+    prove one.bite == other.bite
+  }
+}
+
+proof fn flaps_agree(one: [Flap], other: [Flap], from: Pose, canyon: Canyon, count: Int) {
+  require 0 <= count <= one.size == other.size
+  require every at, flap in one {
+    flap.letter == other[at].letter and flap.side == other[at].side
+  }
+
+  require swim.is_swum_from(one, from, canyon) and swim.is_swum_from(other, from, canyon)
+
+  claim one[..count] == other[..count]
+
+  if count > 0 { flaps_agree(one, other, from, canyon, count - 1) }
 }
 
 pub fn Dive.new(number: CanyonNumber) -> Dive {

@@ -56,6 +56,8 @@ pub data SavedRival { words: List<SavedWord>, hints: Int }
 pub SavedRival is Json
 
 pub fn Rival.saved(self) -> SavedRival {
+  claim result.hints == @hints and logbook.has_words(@dive, result.words)
+
   SavedRival { words: logbook.words_of(@dive), hints: @hints }
 }
 
@@ -71,4 +73,17 @@ pub fn SavedRival.replay(self, canyon: CanyonNumber, vocabulary: [Text]) -> Riva
   dive = SavedDive { canyon, words: @words }.replay(vocabulary)
   if dive.strokes.size < @words.size or not dive.is_finished() { return none }
   Rival { dive, hints: @hints }
+}
+
+// A rival that comes back from a dive's words has exactly that dive's flaps and catches.
+pub proof fn ghost_is_its_player(played: Dive, saved: SavedRival, vocabulary: [Text]) {
+  require logbook.has_words(played, saved.words)
+
+  claim if saved.replay(played.canyon.number, vocabulary) returns some(rival) {
+    rival.dive.strokes == played.strokes
+  }
+
+  if saved.replay(played.canyon.number, vocabulary) returns some(rival) {
+    dive.same_words_swim_alike(played, rival.dive)
+  }
 }

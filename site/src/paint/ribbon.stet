@@ -67,6 +67,8 @@ pub fn paint_wake(pen: Pen, pieces: [Piece]) {
 
 // The ghost's wake has neither its letters nor their sides.
 pub fn paint_ghost_wake(pen: Pen, pieces: [Piece]) {
+  claim brush.letter never called
+
   for piece in pieces {
     brush.polyline(pen, piece.outline())
     brush.fill(pen, brush.pale.css(0.11))
