@@ -20,5 +20,5 @@ small { display: block; color: #b9c8e6 }
 }
 
 @media (max-width: 420px) {
-  .offers { flex-direction: column }
+  .offers { flex-direction: column; margin-block: 0.4rem }
 }

@@ -40,15 +40,18 @@ pub fn paint_pale(pen: Pen, pieces: [Piece]) {
     pieces.get(brush.letter.calls.size)?.letter == letter
   }
 
-  for piece in pieces { paint_gauze(pen, piece) }
-  for piece in pieces {
-    brush.letter(pen, piece.letter, piece.center(), 30, brush.pale.css(0.85))
+  for at in 0..=pieces.size {
+    if pieces.get(at) is some(piece) { paint_gauze(pen, piece) }
+    if pieces.get(at - 1) is some(piece) {
+      brush.letter(pen, piece.letter, piece.center(), 30, brush.pale.css())
+    }
   }
 }
 
+// This covers what it crosses, or a tangle would burn out to white.
 fn paint_gauze(pen: Pen, piece: Piece) {
   brush.polyline(pen, piece.outline())
-  brush.fill(pen, brush.pale.css(0.2))
+  brush.fill(pen, "rgb(84 90 138 / 0.9)")
   for way in [-1.0, 1.0] {
     brush.polyline(pen, piece.edge(way))
     brush.stroke(pen, brush.pale.css(0.7), 3.0)
