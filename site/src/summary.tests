@@ -148,7 +148,7 @@ test "a race is lost by hints, drawn on equal scores, and won on the lower" {
   expect tab.copied()?.ends_with("/?canyon=7") == true
 }
 
-test "the rival's hints count against it" {
+test "the rival's hints count against it, and the dive that's kept is the player's alone" {
   set_time_limit(120s)
   tab = open_link(challenge_link(best_dive, hints: 8))
   finish(tab, whole_dive)
@@ -156,7 +156,10 @@ test "the rival's hints count against it" {
   expect tab.name_of(css("#poster"))
     == "Canyon 7 · 8 of 8 eaten · 13 words · 0 hints · You win, 13 to 16"
   expect tab.is_visible("Your best in canyon 7 is 13 words.")
+  tab.resize(321, 640)
   expect not tab.overflows_horizontally(css("html, .summary, section"))
+  for button in ["Logbook", "See ribbon"] { tab.click(button) }
+  expect tab.texts(css(".word")).join(" ") == whole_dive and tab.texts(css("h2")) == []
 }
 
 // Whether a letter shows at the middle of each piece of the rival's ribbon that's clear of the
