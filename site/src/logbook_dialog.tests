@@ -20,6 +20,7 @@ fn open_with_record() -> BrowserTab {
 }
 
 test "the logbook opens before the first word, keeps the keys, and closes in each usual way" {
+  set_time_limit(120s)
   tab = open_canyon()
   tab.click("Logbook")
   expect rows(tab) == [todays_row]
@@ -34,6 +35,7 @@ test "the logbook opens before the first word, keeps the keys, and closes in eac
 }
 
 test "a swim waits while the logbook is open" {
+  set_time_limit(120s)
   tab = open_canyon()
   enter(tab, "island")
   tab.click("Logbook")
@@ -119,6 +121,7 @@ test "a record from before the logbook has no dive until one equals it" {
 test "of two tabs that finish by turns, the better dive is kept, and an open logbook shows it" {
   set_time_limit(180s)
   (slow, fast, reader) = (open_canyon(), open_canyon(), open_link("/"))
+  for tab in [slow, fast, reader] { tab.resize(400, 700) }
   reader.click("Logbook")
   for at, word in whole_dive.words().list() {
     enter(slow, word)

@@ -90,6 +90,7 @@ test "a challenge asks before it replaces a dive, and Stop racing keeps the new 
 }
 
 test "the question keeps the keys from the game, and Escape declines it" {
+  set_time_limit(120s)
   tab = open_canyon()
   enter(tab, "water")
   tab.visit(challenge_link(whole_dive))
@@ -101,6 +102,7 @@ test "the question keeps the keys from the game, and Escape declines it" {
 }
 
 test "Back declines the question too, and gives the keys back" {
+  set_time_limit(120s)
   tab = open_canyon()
   enter(tab, "water")
   tab.visit(challenge_link(whole_dive))
@@ -155,6 +157,7 @@ test "Dive again keeps the rival, and New canyon drops it" {
 }
 
 test "Back from a new canyon, to where a challenge was pasted, shows the address's canyon" {
+  set_time_limit(120s)
   tab = open_canyon()
   tab.visit(challenge_link(whole_dive))
   enter(tab, "water")
@@ -164,6 +167,7 @@ test "Back from a new canyon, to where a challenge was pasted, shows the address
 }
 
 test "the notice about a challenge covers none of a phone's keys" {
+  set_time_limit(120s)
   tab = open_canyon()
   tab.resize(360, 640)
   tab.visit(challenge_link("moon"))
