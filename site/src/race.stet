@@ -8,12 +8,14 @@ import ./logbook { SavedDive }
 import ./rival { Rival }
 import ./vocabulary
 
-pub action start(rival: Rival) {
+// If the tab's race against this rival is over, Race starts the rematch, and a link shows the
+// result.
+pub action start(rival: Rival, is_from_link: Bool = false) {
   restart if running
 
   number = rival.dive.canyon.number
   saved = game.saved_in(number)
-  if saved.rival == rival.saved() {
+  if saved.rival == rival.saved() and (is_from_link or not is_over(saved)) {
     router.replace("?canyon={number}")
     game.arrive()
   } else if await may_replace(saved) {
@@ -21,8 +23,10 @@ pub action start(rival: Rival) {
   }
 }
 
+fn is_over(saved: SavedDive) -> Bool { saved.replay(vocabulary.words).is_finished() }
+
 fn may_replace(saved: SavedDive) -> Bool {
-  if saved.words.is_empty() or saved.replay(vocabulary.words).is_finished() { return true }
+  if saved.words.is_empty() or is_over(saved) { return true }
   words = saved.words.size.with_noun("word", "words")
   await dialog.confirm(
     "Leave your dive to race?",
@@ -44,7 +48,7 @@ task take_challenge {
   // Left in the address, it would be asked about again, or undo Stop racing, at each reload.
   router.replace("?canyon={game.dive.canyon.number}")
   match found {
-    some(rival) => start(rival)
+    some(rival) => start(rival, is_from_link: true)
     none => toasts.show("This challenge can't be read.", kind: :error, duration: 10s)
   }
 }

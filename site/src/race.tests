@@ -1,7 +1,7 @@
 import test_tabs { BrowserTab, css }
 import ./helpers {
   challenge_code, challenge_link, enter, open_canyon, open_link, rival_gauge, text_of, whole_dive,
-  best_dive,
+  best_dive, finish,
 }
 
 with test_tabs
@@ -141,6 +141,26 @@ test "a challenge replaces a finished dive, or one with only a hint, without ask
   expect tab.is_visible("Your best in canyon 7 is 8 words.")
   tab.visit(challenge_link(best_dive))
   expect standing(tab) == ("0", some("8"))
+}
+
+test "once a race is over, its link shows the result again, and Race starts the rematch" {
+  set_time_limit(180s)
+  (address, is_from_ribbon) = each(("/?canyon=7", false), ("/?canyon=8", true))
+  tab = open_canyon()
+  tab.resize(400, 700)
+  finish(tab, whole_dive)
+  for button in ["Logbook", "Race"] { tab.click(button) }
+  finish(tab, whole_dive)
+  for is_pasted in [true, false] {
+    follow(tab, challenge_link(whole_dive), is_pasted)
+    expect text_of(tab, ".outcome h2") == "It's a draw, 13 to 13"
+  }
+
+  tab.visit(address)
+  tab.click("Logbook")
+  if is_from_ribbon { tab.click("See ribbon") }
+  tab.click("Race")
+  expect standing(tab) == ("0", some("13")) and not is_asked(tab) and tab.address() == "/?canyon=7"
 }
 
 test "Dive again keeps the rival, and New canyon drops it" {
