@@ -216,6 +216,33 @@ pub fn Dive.play(edit self, word: Str, layout: Layout, vocabulary: [Text]) {
   @strokes.push(Stroke { word, layout, flaps, food, bite })
 }
 
+pub fn Dive.can_take_back(self) -> Bool {
+  claim result == (@strokes.size > 0 and courses_eaten(@strokes) < 8)
+
+  not @strokes.is_empty() and not @is_finished()
+}
+
+// Removes the latest word and returns it, or returns none if it can't be taken back.
+pub fn Dive.take_back(edit self) -> Text? {
+  claim (result is not none) == old @can_take_back()
+  claim if result is none { identical(self, old self) }
+  claim @canyon == old @canyon
+
+  // Only the latest word goes, and it's free to be swum again.
+  claim if result is some(word) {
+    @strokes.size == old @strokes.size - 1
+      and (old @strokes).last()?.word == word
+      and not @has_used(word)
+      and not @is_finished()
+  }
+
+  // The words before it keep their layouts, their paths and their catches.
+  claim every turn, stroke in @strokes { stroke == (old @strokes)[turn] }
+
+  if not @can_take_back() { return none }
+  @strokes.pop()?.word
+}
+
 // Any flap can catch the food, and the rest of the word is still swum.
 fn first_bite(flaps: [Flap], food: Food) -> Int? {
   claim (result is not none) == any flap in flaps { food.is_in_reach(flap.pose.at) }

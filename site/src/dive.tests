@@ -1,4 +1,4 @@
-import ./helpers { dive_after }
+import ./helpers { dive_after, whole_dive }
 import ./vocabulary
 
 test "each word starts where the last one ended" {
@@ -43,4 +43,20 @@ test "a flap in the middle of a word catches the food, and the next course appea
   expect stroke.flaps.size == 9
   expect dive.catches() == 1
   expect dive.food() == Food { prey: :sea_butterfly, at: Prey.sea_butterfly.position(Canyon(7), 0) }
+}
+
+test "words are taken back one at a time, through each drift and catch, as far as the start" {
+  words = whole_dive.words().list()
+  var dive = dive_after(words[..12].join(" "))
+  for left in reverse 0..12 {
+    expect dive.take_back() == words[left]
+    expect dive == dive_after(words[..left].join(" "))
+  }
+
+  expect dive.take_back() is none and dive == Dive(7)
+}
+
+test "the word that makes the eighth catch can't be taken back" {
+  var dive = dive_after(whole_dive)
+  expect dive.take_back() is none and dive == dive_after(whole_dive)
 }

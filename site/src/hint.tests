@@ -51,6 +51,10 @@ fn play_both(edit dive: Dive, edit plain: Model, chosen: Str?, layout: Layout, w
     expect dive.play(word, layout, [word]) fails
   }
 
+  expect_alike(dive, plain)
+}
+
+fn expect_alike(dive: Dive, plain: Model) {
   flaps = dive.strokes.flat_map(stroke => stroke.flaps)
   expect flaps.map(flap => flap.side == :left) == plain.moves.map(move => move.is_left)
   expect flaps.map(flap => Octopus {
@@ -71,6 +75,25 @@ test "any mix of words, hints and layouts agrees with a plain model" (
   words = List.filled_by(40, at => vocabulary.words[Int(first_word) + at * 400])
   var dive = Dive(number), plain = Model(number)
   for (pick, layout) in turns {
+    chosen = pick.map(at => words[Int(at) % words.size])
+    play_both(edit dive, edit plain, chosen, layout, words)
+  }
+}
+
+// Each turn takes back up to two words, and then plays one.
+test "words that are taken back leave the dive of a model that never swam them" (
+  number: CanyonNumber,
+  first_word: u8,
+  turns: List<(Bool, Bool, u8?, Layout)>,
+) {
+  words = List.filled_by(40, at => vocabulary.words[Int(first_word) + at * 400])
+  var dive = Dive(number), plain = Model(number)
+  for (takes_back, takes_another, pick, layout) in turns {
+    for _ in 0..Int(takes_back) + Int(takes_back and takes_another) {
+      expect dive.take_back() == plain.take_back()
+      expect_alike(dive, plain)
+    }
+
     chosen = pick.map(at => words[Int(at) % words.size])
     play_both(edit dive, edit plain, chosen, layout, words)
   }

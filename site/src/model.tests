@@ -34,6 +34,7 @@ pub data Model {
   canyon: Canyon,
   moves: List<Move> = [],
   used: List<Text> = [],
+  layouts: List<Layout> = [],
   eaten: Int = 0,
   misses: Int = 0,
 }
@@ -95,7 +96,18 @@ pub fn Model.play(edit self, word: Str, layout: Layout) -> Bool {
 
   @moves.append(moves)
   @used.push(word)
+  @layouts.push(layout)
   true
+}
+
+// Swims a whole new dive, in which the latest word is never played.
+pub fn Model.take_back(edit self) -> Text? {
+  if @used.is_empty() or @eaten == 8 { return none }
+  var again = Model { canyon: @canyon }
+  for turn in 0..@used.size - 1 { _ = again.play(@used[turn], @layouts[turn]) }
+  word: Text = @used[@used.size - 1]
+  self = again
+  word
 }
 
 pub fn Model.hint(self, layout: Layout, words: [Text]) -> Text? {
