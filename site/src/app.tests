@@ -1,4 +1,4 @@
-import test_tabs { css }
+import test_tabs { css, open_blank_tab }
 import ./helpers { challenge_link, enter, open_canyon, open_link, whole_dive }
 
 with test_tabs
@@ -14,6 +14,23 @@ test "both screens fit a phone, whichever way it's held" {
   enter(tab, "responsibilities")
   tab.click("Ribbon")
   expect not tab.overflows_horizontally(css("html, .summary, section"))
+}
+
+test "Take back is beside Hint, in one row of tools that takes no more room from a phone's canyon" {
+  set_time_limit(120s)
+  is_touched = each(false, true)
+  tab = open_blank_tab()
+  if is_touched { tab.add_touch_screen() }
+  tab.set_frame_rate(1)
+  tab.visit("/?canyon=7")
+  upright = [340, 360, 375, 384, 390, 412, 430, 472].map(width => (width, 800))
+  for (width, height) in upright + [(667, 375), (740, 360), (844, 390), (1280, 800)] {
+    tab.resize(width, height)
+    (hint, back) = (tab.bounding_box("Hint"), tab.bounding_box("Take back"))
+    row = tab.bounding_box(css(".tools"))
+    expect (width, row.height) == (width, if is_touched { 44.0 } else { 32.0 })
+    expect back.y == hint.y and back.x >= hint.x + hint.width and back.width >= back.height
+  }
 }
 
 test "Swim doesn't cover the Y key on an upright tablet" {

@@ -105,8 +105,10 @@ pub fn saved_in(number: CanyonNumber) -> SavedDive {
 
 fn rival_of(saved: SavedDive) -> Rival? { (try saved.rival).replay(saved.canyon, vocabulary.words) }
 
-fn ghost_goal() -> Playhead {
-  @opponent.map(rival => ghost.pace(@dive, @playhead, rival.dive)) else Playhead(0)
+fn ghost_goal() -> Playhead { ghost_pace(@playhead) }
+
+fn ghost_pace(own: Playhead) -> Playhead {
+  @opponent.map(rival => ghost.pace(@dive, own, rival.dive)) else Playhead(0)
 }
 
 fn finish_swims() {
@@ -237,4 +239,13 @@ pub fn play_draft() {
     (finished, hints) = (@dive, @hints_taken)
     @records.change(it => it.enter(finished, hints, vocabulary.words))
   }
+}
+
+// Only that word's flaps are cut, so the words before it go on being swum.
+pub fn take_back() {
+  set_draft(@dive.take_back() else return)
+  at_rest = Playhead(playback.all_flaps(@dive).size)
+  @playhead.cut_back(at_rest.flaps_done)
+  @ghost_playhead.cut_back(ghost_pace(at_rest).flaps_done)
+  save_dive()
 }

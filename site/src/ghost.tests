@@ -1,6 +1,6 @@
 import test_tabs { BrowserTab, becomes_true, css, wait }
 import ./helpers {
-  best_dive, challenge_link, dive_after, enter, mixed_dive, open_canyon, open_link, played_on,
+  best_dive, challenge_link, dive_after, enter, mixed_dive, open_canyon, open_link, own_gauges, played_on,
   rival_gauge, sealed, swim_words, text_of, whole_dive,
 }
 import ./keyboard { Layout }
@@ -37,8 +37,6 @@ test "whatever the player's words and frames, the ghost shows each of its flaps 
 
   expect seen == List.filled_by(due + 1, flap => flap) and ghost == Playhead(due)
 }
-
-fn own_gauges(tab: BrowserTab) -> List<Text> { tab.texts(css("header dd")) }
 
 // At the tests' five frames a second, a ghost with longer words needs a while to catch up.
 fn settles_at(tab: BrowserTab, readings: [Text]) -> Bool {

@@ -18,14 +18,24 @@
 .tools {
   display: flex;
   flex-wrap: wrap;
-  gap: 0.4rem;
+  gap: 0;
   justify-content: space-between;
   align-items: center;
+  container-type: inline-size;
 }
 
-@media (max-width: 660px) {
-  .tools { gap: 0 }
-  .tools button:not(.icon) { padding-inline: 0.4rem }
+.tools button:not(.icon) { padding-inline: 0.4rem }
+
+/* A second row would take room from the canyon. So the tools lose their icons first, and then Take
+   back has its icon in place of its words. These widths allow for a touch screen's larger text. */
+@container (width < 28.5rem) {
+  .tools button:not(.icon) :global(svg) { display: none }
+}
+
+@container (width < 23rem) {
+  .tools button.take-back { aspect-ratio: 1 }
+  .tools button.take-back :global(svg) { display: block }
+  .take-back span { display: none }
 }
 
 p { margin: 0; min-height: 1.5em; text-align: center; color: #b9c8e6 }

@@ -29,6 +29,14 @@ pub view Helm() {
         >
           <Icon name={icons.lightbulb}/>"Hint"<kbd class="wide-only">"?"</kbd>
         </button>
+        <button
+          class="ghost take-back"
+          aria-label="Take back"
+          disabled={not game.dive.can_take_back()}
+          on.click={word_form.take_back()}
+        >
+          <Icon name={icons.undo_2}/><span>"Take back"</span>
+        </button>
         <button class="ghost" disabled={game.dive.strokes.is_empty()} on.click={game.show_ribbon()}>
           <Icon name={icons.spline}/>"Ribbon"
         </button>

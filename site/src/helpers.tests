@@ -66,6 +66,8 @@ pub fn swim_words(tab: BrowserTab, words: Str) {
 
 pub fn text_of(tab: BrowserTab, selector: Str) -> Text { tab.texts(css(selector)).join("") }
 
+pub fn own_gauges(tab: BrowserTab) -> List<Text> { tab.texts(css("header dd")) }
+
 pub fn rival_gauge(tab: BrowserTab) -> List<Text> { tab.texts(css(".rival dd")) }
 
 // Which of the page's colors a pixel has.

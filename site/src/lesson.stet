@@ -1,4 +1,4 @@
-// How to play, which shows until the first word is accepted.
+// How to play, which shows while the dive has no words.
 import ./game
 import ./keyboard { Layout }
 import ./letters { Letters }

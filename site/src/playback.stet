@@ -49,6 +49,17 @@ pub fn Playhead.follow(edit self, goal: Playhead) {
   }
 }
 
+// Comes to rest after `flap_count` flaps, if it had got any further.
+pub fn Playhead.cut_back(edit self, flap_count: Size) {
+  claim if old @flaps_done < flap_count {
+    identical(self, old self)
+  } else {
+    @flaps_done == flap_count and @phase == 0.0
+  }
+
+  if @flaps_done >= flap_count { self = Playhead(flap_count) }
+}
+
 // `angle` is the heading in radians. `flap` is the one under way, and `phase` goes from 0 to 1 in
 // it.
 pub data Swimmer { position: Vector, angle: F64, flap: Flap?, phase: F64 }

@@ -14,6 +14,11 @@ pub fn offer_hint() {
   Window.focus("word")
 }
 
+pub fn take_back() {
+  game.take_back()
+  Window.focus("word")
+}
+
 pub fn delete_letter() { retype(game.draft.first_bytes(max(game.draft.size - 1, 0))) }
 
 // The game's keys work whichever control has the focus, except that Enter and Space are its own.

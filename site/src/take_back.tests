@@ -1,0 +1,112 @@
+import test_tabs { BrowserTab, becomes_true, css, wait }
+import ./helpers {
+  best_dive, challenge_link, enter, finish, open_canyon, open_link, own_gauges, rival_gauge,
+  swim_words, text_of, whole_dive,
+}
+
+with test_tabs
+
+fn advice(tab: BrowserTab) -> Text { text_of(tab, ".helm [role=status]") }
+
+test "a word that's taken back replaces what was typed, and can be mended" {
+  set_time_limit(120s)
+  tab = open_canyon()
+  expect tab.is_disabled("Take back")
+  swim_words(tab, "hockey ant")
+  tab.type("Your word", "xy")
+  tab.click("Take back")
+  expect own_gauges(tab) == ["230 m", "1", "1 of 8"] and tab.value("Your word") == "ant"
+  expect advice(tab) == "ANT ends 354 m from the sea butterfly." and tab.is_focused("Your word")
+  for key in ["h", "e", "m"] { tab.press(key) }
+  expect advice(tab) == "ANTHEM ends 213 m from the sea butterfly."
+  tab.press("space")
+  wait(2s)
+  expect own_gauges(tab) == ["467 m", "2", "1 of 8"]
+}
+
+test "words can be taken back after a reload, and aren't in the ribbon, the record or the link" {
+  set_time_limit(120s)
+  tab = open_canyon()
+  swim_words(tab, "water moon island")
+  tab.click("Take back")
+  tab.reload()
+  expect own_gauges(tab) == ["76 m", "2", "0 of 8"]
+  expect advice(tab).starts_with("The krill is 512 m ")
+  for _ in 0..2 { tab.click("Take back") }
+  expect tab.is_disabled("Take back") and tab.value("Your word") == "water"
+  tab.press("escape")
+  finish(tab, whole_dive)
+  expect tab.is_visible("Your best in canyon 7 is 13 words.")
+  expect tab.name_of(css("#poster")) == "Canyon 7 · 8 of 8 eaten · 13 words · 0 hints"
+  expect tab.texts(css(".word")).join(" ") == whole_dive
+  tab.click("Copy challenge link")
+  expect tab.copied()?.ends_with(challenge_link(whole_dive)) == true
+}
+
+// Watches each frame, and lists the keys that light up. A doubled letter is listed twice, since the
+// depth tells its flaps apart.
+fn flaps_seen(tab: BrowserTab) -> Text {
+  var seen = List<(Text, Text)>()
+  for _ in 0..60 {
+    now = (text_of(tab, ".flapping"), text_of(tab, "#depth"))
+    if seen.last() != now { seen.push(now) }
+    wait(100ms)
+  }
+
+  seen.map(((letter, _)) => letter).join("")
+}
+
+test "a word that's waiting makes no flap, and the one before it makes all of its own" {
+  set_time_limit(120s)
+  tab = open_canyon()
+  enter(tab, "illustrating")
+  enter(tab, "intelligent")
+  tab.click("Take back")
+  expect flaps_seen(tab) == "illustrating"
+  expect own_gauges(tab) == ["306 m", "1", "1 of 8"] and tab.value("Your word") == "intelligent"
+}
+
+test "a word that's being swum stops at once, and so does the ghost's" {
+  set_time_limit(120s)
+  tab = open_link(challenge_link(best_dive))
+  swim_words(tab, "hockey")
+  enter(tab, "anthem")
+  expect becomes_true(3s, () => text_of(tab, ".flapping") == "e")
+  expect rival_gauge(tab)[1] != "306 m"
+  tab.click("Take back")
+  expect own_gauges(tab) == ["230 m", "1", "1 of 8"]
+    and rival_gauge(tab) == ["8", "306 m", "1 of 8"]
+  expect flaps_seen(tab) == ""
+  tab.press("enter")
+  expect flaps_seen(tab) == "anthem"
+}
+
+test "a word that's taken back is previewed and swum on the layout that's chosen now" {
+  set_time_limit(120s)
+  tab = open_canyon()
+  swim_words(tab, "hockey anthem able")
+  tab.type("Keyboard layout", "Dvorak")
+  tab.click("Take back")
+  expect own_gauges(tab) == ["467 m", "2", "1 of 8"] and tab.value("Keyboard layout") == "dvorak"
+  expect advice(tab) == "ABLE ends 107 m from the sea butterfly."
+  tab.press("enter")
+  wait(2s)
+  expect own_gauges(tab) == ["581 m", "3", "1 of 8"]
+}
+
+test "the ghost goes back with each word, unless it was already resting" {
+  set_time_limit(180s)
+  tab = open_link(challenge_link(best_dive))
+  tab.resize(400, 700)
+  swim_words(tab, "hockey anthem able health auburn ago indigo hill abbeys")
+  expect becomes_true(20s, () => rival_gauge(tab) == ["8", "2,508 m", "8 of 8"])
+  tab.click("Take back")
+  expect own_gauges(tab) == ["1,586 m", "8", "5 of 8"]
+  expect rival_gauge(tab) == ["8", "2,508 m", "8 of 8"]
+  tab.click("Take back")
+  for is_reloaded in [false, true] {
+    if is_reloaded { tab.reload() }
+    expect own_gauges(tab) == ["1,494 m", "7", "4 of 8"]
+    expect rival_gauge(tab) == ["8", "2,128 m", "7 of 8"]
+  }
+}
