@@ -32,6 +32,7 @@ pub view Helm() {
         <button
           class="ghost take-back"
           aria-label="Take back"
+          aria-keyshortcuts="Control+Z Meta+Z"
           disabled={not game.dive.can_take_back()}
           on.click={word_form.take_back()}
         >

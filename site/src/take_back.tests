@@ -110,3 +110,76 @@ test "the ghost goes back with each word, unless it was already resting" {
     expect rival_gauge(tab) == ["8", "2,128 m", "7 of 8"]
   }
 }
+
+// Real keys give the field an undo of its own, which `type` doesn't.
+test "Ctrl+Z brings back a morsel that was caught, and with no words it changes nothing" {
+  set_time_limit(120s)
+  tab = open_canyon()
+  for key in "h o c k e y space".words() { tab.press(key) }
+  wait(2s)
+  for _ in 0..2 {
+    tab.press("ctrl+z")
+    expect own_gauges(tab) == ["0 m", "0", "0 of 8"] and tab.is_disabled("Take back")
+    expect advice(tab) == "HOCKEY catches the krill!"
+  }
+
+  for key in ["s", "ctrl+z"] { tab.press(key) }
+  expect tab.value("Your word") == "hockeys"
+  tab.press("escape")
+  expect advice(tab).starts_with("The krill is 336 m away.")
+}
+
+test "Ctrl+Z and Cmd+Z take back one word wherever the focus is, and other chords take none" {
+  set_time_limit(120s)
+  tab = open_canyon()
+  for word in "to it of an up we do me".words() { enter(tab, word) }
+  for chord in ["z", "ctrl+shift+z", "ctrl+alt+z", "alt+z", "ctrl+y"] { tab.press(chord) }
+  expect text_of(tab, "#words") == "8"
+
+  var taken = List<Text>()
+  for chord in ["ctrl+z", "meta+z"] {
+    for control in ["Your word", "Keyboard layout", "Mute"] {
+      tab.press_in(control, chord)
+      taken.push(tab.value("Your word"))
+      expect tab.is_focused("Your word")
+    }
+  }
+
+  expect taken.join(" ") == "me do we up an of"
+  for key in ["ctrl", "z"] { tab.key_down(key) }
+  tab.key_repeat("z")
+  expect text_of(tab, "#words") == "1" and tab.value("Your word") == "it"
+}
+
+test "Ctrl+Z takes nothing back from behind the ribbon, the logbook or a question" {
+  set_time_limit(120s)
+  tab = open_canyon()
+  enter(tab, "water")
+  for (opener, closer) in [("Ribbon", "Keep swimming"), ("Logbook", "Close")] {
+    tab.click(opener)
+    tab.press("ctrl+z")
+    tab.click(closer)
+  }
+
+  tab.visit(challenge_link(whole_dive))
+  tab.press("ctrl+z")
+  tab.click("Keep my dive")
+  expect text_of(tab, "#words") == "1"
+  tab.press("ctrl+z")
+  expect text_of(tab, "#words") == "0"
+}
+
+test "the word that makes the eighth catch stays, while it's being swum and on the ribbon" {
+  set_time_limit(180s)
+  tab = open_canyon()
+  tab.resize(400, 700)
+  for word in whole_dive.words() { enter(tab, word) }
+  expect tab.is_disabled("Take back")
+  wait(200ms * 63)
+  expect text_of(tab, ".flapping") is "h" | "i" | "d"
+  tab.press("ctrl+z")
+  expect tab.is_disabled("Take back") and tab.value("Your word") == ""
+  wait(3s)
+  tab.press("ctrl+z")
+  expect tab.name_of(css("#poster")) == "Canyon 7 · 8 of 8 eaten · 13 words · 0 hints"
+}

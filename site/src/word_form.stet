@@ -23,6 +23,13 @@ pub fn delete_letter() { retype(game.draft.first_bytes(max(game.draft.size - 1, 
 
 // The game's keys work whichever control has the focus, except that Enter and Space are its own.
 pub fn take_stray_key(event: KeyEvent) {
+  if is_undo(event) {
+    // Even with nothing to take back, the browser's own undo mustn't change the field.
+    event.prevent_default()
+    if game.dive.can_take_back() and not event.repeat { take_back() }
+    return
+  }
+
   if is_shortcut(event) { return }
   match event.key {
     "?" => offer_hint()
@@ -38,7 +45,7 @@ pub fn take_stray_key(event: KeyEvent) {
 
 // The field edits at its own caret, so it leaves the page only the keys that don't edit.
 fn take_field_key(event: KeyEvent) {
-  if event.key is "?" | "Escape" { return }
+  if event.key is "?" | "Escape" or is_undo(event) { return }
   event.stop_propagation()
   if event.key == " " and not is_shortcut(event) {
     event.prevent_default()
@@ -47,6 +54,11 @@ fn take_field_key(event: KeyEvent) {
 }
 
 fn is_shortcut(event: KeyEvent) -> Bool { event.ctrl or event.meta or event.alt }
+
+// With Shift it's redo, and Ctrl with Alt is how some keyboards type another letter.
+fn is_undo(event: KeyEvent) -> Bool {
+  event.key is "z" | "Z" and (event.ctrl or event.meta) and not event.shift and not event.alt
+}
 
 fn play() {
   sound.wake()
