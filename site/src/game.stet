@@ -33,9 +33,8 @@ pub var layout = @settings.value.layout
 pub var draft = ""
 pub var was_refused = false
 
-// Asking again before the next word is played doesn't count as another hint.
-var hinted_turns = Set.of(opening_dive().hinted_turns)
-pub live hints_taken = @hinted_turns.size
+var hint_tally = opening_dive().hints()
+pub live hints_taken = @hint_tally.counted(@dive)
 
 pub var playhead = Playhead(playback.all_flaps(@dive).size)
 
@@ -116,9 +115,7 @@ fn finish_swims() {
   @ghost_playhead = ghost_goal()
 }
 
-fn as_saved() -> SavedDive {
-  SavedDive.from(@dive, @hinted_turns.keys(), @opponent?.saved())
-}
+fn as_saved() -> SavedDive { SavedDive.from(@dive, @hint_tally, @opponent?.saved()) }
 
 fn save_dive() {
   saved = as_saved()
@@ -129,7 +126,7 @@ fn save_dive() {
 fn load_dive(saved: SavedDive) {
   @dive = saved.replay(vocabulary.words)
   @opponent = rival_of(saved)
-  @hinted_turns = Set.of(saved.hinted_turns)
+  @hint_tally = saved.hints()
   finish_swims()
   @catches_on_arrival = @dive.catches()
   @shows_ribbon = false
@@ -221,7 +218,7 @@ pub fn set_draft(text: Str) {
 // The hint is put in the field, where it's previewed, and the player may still choose another.
 pub fn take_hint() {
   set_draft(hint.best_word(@dive, @layout, vocabulary.words) else return)
-  @hinted_turns.add(@dive.strokes.size)
+  @hint_tally.add(@dive)
   save_dive()
 }
 
@@ -244,6 +241,7 @@ pub fn play_draft() {
 // Only that word's flaps are cut, so the words before it go on being swum.
 pub fn take_back() {
   set_draft(@dive.take_back() else return)
+  @hint_tally.step_back(@dive)
   at_rest = Playhead(playback.all_flaps(@dive).size)
   @playhead.cut_back(at_rest.flaps_done)
   @ghost_playhead.cut_back(ghost_pace(at_rest).flaps_done)

@@ -1,7 +1,7 @@
 import test_tabs { BrowserTab, becomes_true, css, wait }
 import ./helpers {
-  best_dive, challenge_link, dive_after, enter, mixed_dive, open_canyon, open_link, own_gauges, played_on,
-  rival_gauge, sealed, swim_words, text_of, whole_dive,
+  best_dive, challenge_link, dive_after, enter, mixed_dive, open_canyon, open_link, own_gauges,
+  played_on, rival_gauge, sealed, swim_words, text_of, whole_dive,
 }
 import ./keyboard { Layout }
 import ./vocabulary

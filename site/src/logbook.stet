@@ -2,6 +2,7 @@
 import json { Json }
 import ./canyon { CanyonNumber }
 import ./dive { Dive }
+import ./hint_tally { HintTally }
 import ./keyboard { Layout }
 import ./rival { Rival, SavedRival }
 
@@ -13,6 +14,7 @@ pub data SavedDive {
   canyon: CanyonNumber,
   words: List<SavedWord> = [],
   hinted_turns: List<Int> = [],
+  abandoned_hints: Size = 0,
   rival: SavedRival? = none,
 }
 
@@ -34,8 +36,18 @@ pub fn words_of(dive: Dive) -> List<SavedWord> {
   dive.strokes.map(stroke => SavedWord { word: stroke.word, layout: stroke.layout })
 }
 
-pub fn SavedDive.from(dive: Dive, hinted_turns: [Int], rival: SavedRival?) -> SavedDive {
-  SavedDive { canyon: dive.canyon.number, words: words_of(dive), hinted_turns, rival }
+pub fn SavedDive.from(dive: Dive, hints: HintTally, rival: SavedRival?) -> SavedDive {
+  SavedDive {
+    canyon: dive.canyon.number,
+    words: words_of(dive),
+    hinted_turns: hints.turns.keys(),
+    abandoned_hints: hints.abandoned,
+    rival,
+  }
+}
+
+pub fn SavedDive.hints(self) -> HintTally {
+  HintTally { turns: Set.of(@hinted_turns), abandoned: @abandoned_hints }
 }
 
 // This stops at a word that's refused, since those after it would start from the wrong place.

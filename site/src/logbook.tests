@@ -8,8 +8,13 @@ test "a saved dive comes back the same" (turns: List<(u16, Layout)>, number: Can
     if dive.refusal(word, vocabulary.words) is none { dive.play(word, layout, vocabulary.words) }
   }
 
-  text = json.encode(SavedDive.from(dive, [], none))
+  text = json.encode(SavedDive.from(dive, HintTally {}, none))
   expect json.decode<SavedDive>(text).replay(vocabulary.words) == dive
+}
+
+test "a save from before words could be taken back keeps its hints" {
+  saved = json.decode<SavedDive>(`{"canyon": 7, "words": [], "hinted_turns": [0]}`)
+  expect saved.hints().counted(Dive(7)) == 1
 }
 
 test "a save that reuses a word is cut short there" {

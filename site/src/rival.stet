@@ -6,7 +6,7 @@ import ./logbook { SavedDive, SavedWord }
 
 pub type Rival { pub readonly dive: Dive, pub readonly hints: Size }
   claim courses_eaten(@dive.strokes) == 8
-  // A turn counts at most one hint.
+  // A finished dive counts at most one hint for each word.
   claim @hints <= @dive.strokes.size
 
 pub fn Rival.score(self) -> Int { @dive.strokes.size + @hints }

@@ -183,3 +183,52 @@ test "the word that makes the eighth catch stays, while it's being swum and on t
   tab.press("ctrl+z")
   expect tab.name_of(css("#poster")) == "Canyon 7 · 8 of 8 eaten · 13 words · 0 hints"
 }
+
+fn hints_counted(tab: BrowserTab) -> Text {
+  tab.click("Ribbon")
+  hints: Text = tab.texts(css("dd"))[1]
+  tab.click("Keep swimming")
+  hints
+}
+
+test "a hint still counts once its word is taken back, and one from a new place is another" {
+  set_time_limit(120s)
+  tab = open_canyon()
+  enter(tab, "hockey")
+  for button in ["Hint", "Swim", "Take back", "Hint"] { tab.click(button) }
+  expect hints_counted(tab) == "1"
+  tab.click("Take back")
+  tab.reload()
+  enter(tab, "water")
+  expect hints_counted(tab) == "1"
+  tab.click("Hint")
+  expect hints_counted(tab) == "2"
+
+  tab.click("Take back")
+  finish(tab, best_dive)
+  expect tab.name_of(css("#poster")) == "Canyon 7 · 8 of 8 eaten · 8 words · 2 hints"
+  expect tab.is_visible("Finish canyon 7 with no hints to set a record.")
+  tab.click("Dive again")
+  finish(tab, best_dive)
+  expect tab.is_visible("Your best in canyon 7 is 8 words.")
+}
+
+test "a dive that took more hints than it ends with words still makes a challenge that opens" {
+  set_time_limit(180s)
+  tab = open_canyon()
+  tab.resize(400, 700)
+  for word in "to it of an up we do me be".words() {
+    tab.click("Hint")
+    enter(tab, word)
+  }
+
+  for _ in 0..8 { tab.click("Take back") }
+  expect hints_counted(tab) == "9"
+  tab.click("Take back")
+  finish(tab, best_dive)
+  expect tab.name_of(css("#poster")) == "Canyon 7 · 8 of 8 eaten · 8 words · 8 hints"
+  tab.click("Copy challenge link")
+  link = challenge_link(best_dive, hints: 8)
+  expect tab.copied()?.ends_with(link) == true
+  expect rival_gauge(open_link(link, browser: "friend"))[0] == "16"
+}
