@@ -40,8 +40,8 @@ pub var playhead = Playhead(playback.all_flaps(@dive).size)
 
 var ghost_playhead = ghost_goal()
 
-// These were made before the dive was loaded, so they get no chime.
-pub var catches_on_arrival = @dive.catches()
+// These were made before the dive was loaded or a word was taken back, so they get no chime.
+pub var silent_catches = @dive.catches()
 
 pub var shows_ribbon = @dive.is_finished()
 
@@ -128,7 +128,7 @@ fn load_dive(saved: SavedDive) {
   @opponent = rival_of(saved)
   @hint_tally = saved.hints()
   finish_swims()
-  @catches_on_arrival = @dive.catches()
+  @silent_catches = @dive.catches()
   @shows_ribbon = false
   set_draft("")
 }
@@ -245,5 +245,6 @@ pub fn take_back() {
   at_rest = Playhead(playback.all_flaps(@dive).size)
   @playhead.cut_back(at_rest.flaps_done)
   @ghost_playhead.cut_back(ghost_pace(at_rest).flaps_done)
+  @silent_catches = @meal.catches
   save_dive()
 }

@@ -26,7 +26,7 @@ task sound_flaps {
 }
 
 task sound_catches {
-  run while game.meal.catches > game.catches_on_arrival
+  run while game.meal.catches > game.silent_catches
   restart on game.meal.catches
 
   for at, frequency in frequencies { ring(frequency * 4.0, delay: F64(at) * 0.05) }

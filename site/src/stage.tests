@@ -83,6 +83,20 @@ fn wake_seen(tab: BrowserTab, view: (F64, F64)) -> Text {
   letters.join(" ")
 }
 
+test "taking back a word puts the octopus and the food back, and leaves none of its wake" {
+  set_time_limit(120s)
+  tab = open_still_canyon()
+  swim_words(tab, "island")
+  expect wake_seen(tab, (90.5, 307.5)) == "aqua coral"
+  tab.click("Take back")
+  tab.press("escape")
+  wait(400ms)
+  expect wake_seen(tab, first_view) == ""
+  expect tint_at(tab, first_view, -40.0, -64.0) == "coral"
+  expect tint_at(tab, first_view, 40.0, -64.0) == "aqua"
+  expect tint_at(tab, first_view, 151.0, 293.0) == "gold"
+}
+
 test "halfway through a left-hand letter, the left fin is down and the right is still up" {
   tab = open_still_canyon()
   tab.set_frame_rate(10)

@@ -62,6 +62,12 @@ pub fn Motion.follow(edit self, scene: Scene, size: Vector, seconds: F64) {
     @food_at = scene.meal.food.map(food => Vector.at(food.at))
   }
 
+  // A catch that's taken back loses its sparks, and its food is back at once.
+  if @catches is some(seen) and scene.meal.catches < seen {
+    @last_catch = none
+    @food_at = scene.meal.food.map(food => Vector.at(food.at))
+  }
+
   @catches = scene.meal.catches
 }
 

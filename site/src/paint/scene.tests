@@ -29,6 +29,16 @@ test "a catch by a word's last flap sparks where the food was" {
   expect motion.last_catch?.at == Vector(151.0, 300.0)
 }
 
+test "a catch that's taken back loses its sparks, and sparks again when it's made again" {
+  var motion = Motion()
+  for _ in 0..2 {
+    for flaps_done in 0..=6 { watch(edit motion, dive_after("hockey"), flaps_done) }
+    expect motion.last_catch?.at == Vector(151.0, 300.0)
+    watch(edit motion, dive_after(""), 0)
+    expect motion.last_catch is none and motion.food_at == Vector(151.0, 300.0)
+  }
+}
+
 // Each catch of a dive, as the number of flaps that it took, and the food's place.
 fn catches_of(dive: Dive) -> List<(Int, Vector)> {
   var catches = List<(Int, Vector)>(), flaps_before = 0
