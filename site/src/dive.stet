@@ -239,8 +239,30 @@ pub fn Dive.take_back(edit self) -> Text? {
   // The words before it keep their layouts, their paths and their catches.
   claim every turn, stroke in @strokes { stroke == (old @strokes)[turn] }
 
+  // What's left is exactly the dive of someone who swam only those words.
+  claim every other: Dive {
+    if result is not none and stops_a_word_short(other, old self) { self == other }
+  }
+
   if not @can_take_back() { return none }
-  @strokes.pop()?.word
+  spec before = self
+  taken = @strokes.pop()
+  prove every other: Dive {
+    if stops_a_word_short(other, before) { self == other }
+  } by {
+    if stops_a_word_short(other, before) { same_words_swim_alike(self, other) }
+  }
+
+  taken?.word
+}
+
+// The shorter dive is in the same canyon, and has the same words and layouts, but for the latest.
+pub spec fn stops_a_word_short(shorter: Dive, dive: Dive) -> Bool {
+  shorter.canyon.number == dive.canyon.number
+    and shorter.strokes.size == dive.strokes.size - 1
+    and every turn, stroke in shorter.strokes {
+      stroke.word == dive.strokes[turn].word and stroke.layout == dive.strokes[turn].layout
+    }
 }
 
 // Any flap can catch the food, and the rest of the word is still swum.

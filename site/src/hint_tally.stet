@@ -5,15 +5,11 @@ import ./dive { Dive }
 // which has since been taken back.
 pub data HintTally { turns: Set<Int> = Set(), abandoned: Size = 0 }
 
-fn HintTally.total(self) -> Size {
-  claim result == @turns.size + @abandoned
-
-  @turns.size + @abandoned
-}
+pub spec fn HintTally.seen(self) -> Int { @turns.size + @abandoned }
 
 // Asking again on the same turn doesn't count as another hint.
 pub fn HintTally.add(edit self, dive: Dive) {
-  claim @total() == old @total() + (if (old @turns).has(dive.strokes.size) { 0 } else { 1 })
+  claim @seen() == old @seen() + (if (old @turns).has(dive.strokes.size) { 0 } else { 1 })
   claim @turns.has(dive.strokes.size)
 
   @turns.add(dive.strokes.size)
@@ -22,7 +18,7 @@ pub fn HintTally.add(edit self, dive: Dive) {
 // Call this once the dive has lost a word. The turn after that word may next be played from another
 // place, so a hint there will be a new one.
 pub fn HintTally.step_back(edit self, dive: Dive) {
-  claim @total() == old @total()
+  claim @seen() == old @seen()
   claim every turn: Int {
     @turns.has(turn) == ((old @turns).has(turn) and turn != dive.strokes.size + 1)
   }
@@ -33,17 +29,14 @@ pub fn HintTally.step_back(edit self, dive: Dive) {
 // The hints that go into the dive's score.
 pub fn HintTally.counted(self, dive: Dive) -> Size {
   claim result
-    == if dive.is_finished() and @total() > dive.strokes.size {
-      dive.strokes.size
-    } else {
-      @total()
-    }
+    == if dive.is_finished() and @seen() > dive.strokes.size { dive.strokes.size } else { @seen() }
 
   // A hinted dive never passes for one that could set a record.
-  claim (result == 0) == (@total() == 0)
+  claim (result == 0) == (@seen() == 0)
 
   // A challenge with more hints than words is refused, and a finished dive's mustn't be.
   claim if dive.is_finished() { result <= dive.strokes.size }
 
-  if dive.is_finished() { min(@total(), dive.strokes.size) } else { @total() }
+  total = @turns.size + @abandoned
+  if dive.is_finished() { min(total, dive.strokes.size) } else { total }
 }

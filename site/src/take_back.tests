@@ -81,6 +81,25 @@ test "a word that's being swum stops at once, and so does the ghost's" {
   expect flaps_seen(tab) == "anthem"
 }
 
+test "frame by frame, a race goes on as if a waiting word that's taken back had never been entered" {
+  set_time_limit(120s)
+  tabs = [open_link(challenge_link(best_dive)), open_link(challenge_link(best_dive))]
+  for tab in tabs {
+    tab.resize(400, 700)
+    for word in ["hockey", "to"] { enter(tab, word) }
+  }
+
+  enter(tabs[0], "able")
+  for frame in 0..30 {
+    if frame == 3 { tabs[0].click("Take back") }
+    shown = tabs.map(tab => (text_of(tab, "#depth"), text_of(tab, "#eaten"), rival_gauge(tab)))
+    expect (frame, shown[0]) == (frame, shown[1])
+    wait(200ms)
+  }
+
+  expect rival_gauge(tabs[0])[2] == "2 of 8"
+}
+
 test "a word that's taken back is previewed and swum on the layout that's chosen now" {
   set_time_limit(120s)
   tab = open_canyon()
