@@ -41,3 +41,36 @@ The built site was driven in Chromium, with real keys, clicks, frames and histor
 - Capitals, digits and accents in the field, double clicks, a second challenge during the question, two tabs setting a record, full storage, a save cut short, and canyon numbers and challenges at their limits.
 - A dive of 300 words, where a word, a hint or a take-back took at most a quarter of a second.
 - 23 window sizes, with and without touch, before and after Take back was added. The canyon is smaller in none.
+
+## 2027-01-08, of 4f1c488
+
+A second review of the same code, which looked where the first didn't. It found one small bug, which loses nothing. The first review's two bugs weren't tried again, and no code has changed since. A and C are the dives above.
+
+### Bugs
+
+**1. If the browser won't copy a challenge link, the notice runs off the screen, and can't be closed by touch or mouse.**
+
+- Input: deny the page permission to write to the clipboard. Finish A in canyon 7, and press Copy challenge link. Then press Dive again.
+- Right answer: a notice with the whole link in view, since it's there to be copied by hand, and with its Dismiss button on the screen.
+- What it did: showed "This browser wouldn't copy it. The link is …" with the link on a line over 2,000 pixels long, which the window's edge cut off after a few dozen characters. Dismiss was at x = 2,428 on a touch screen 390 wide, and at 3,020 in a window 1,280 wide, and the page doesn't scroll to it. The notice outlasted a tap, Escape and a wait of 15 seconds. On the phone it covered Copy challenge link, and after Dive again it covered most of the octopus. With a mouse, a triple click does select the whole text, and with a keyboard, Tab reaches the unseen Dismiss.
+
+### For the owner to decide
+
+README.md gives each as a rule, or names the gap.
+
+1. **A tab that's kept open doesn't move on to the new day's canyon.** Open the page with no number, finish the day's canyon, and reload the next day, or three days later. It shows the old finished ribbon, and only the logbook tells of a new canyon. After New canyon, the address with no number opens that random canyon, and not the day's.
+2. **A sloping wall can nearly double a flap.** README.md says that a flap goes 48 m or 32 m, and that the octopus bounces. In canyon 7, start with DIFFICULTIES: its E slides 83 m along the wall. In 1.2 million flaps of random words, 0.3% went over 60 m, and the longest went 92 m. The preview shows the slide.
+3. **Some everyday words are refused.** A and I are, and so are PREFERRING, TRANSFERRED, EMITTING, EQUIPS, PATROLS, PANICKED and OVERTOOK, though each of those verbs is known.
+
+### What was tried
+
+The released site was driven in Chromium. No other browser or real phone was used, and nobody listened to the sound. The sweeps of canyons and flaps ran in a test that isn't committed.
+
+- Following hints finished 1,000 canyons, including every daily one of 2027, in at most 14 words. Each had one of the five layouts. In all 99,999 canyons, each morsel moves at every step of its eddy.
+- Sound, by logging the notes that the page made: one for each letter, on its side, with a chime for each catch, and through a pause, a take-back, Mute and a change of canyon.
+- Saved pictures, also zoomed and of a race. Pictures, figures and copied links after Back and Forward between finished dives, and after another tab beat the record on show.
+- A logbook of 365 rows through all its pages, saves in the older forms, blocked storage, a record set after Back restored a page, midnight, and a challenge link with tracking parameters.
+- Back while a question is open, and double clicks where a button that drops a dive or a rival appears under the pointer. None dropped one.
+- Mending a word at the caret, input methods, the browser's own undo, and the focus after dialogs.
+- Races in windows from 280 to 3,440 pixels wide, reduced motion and forced colors. At 280, the title runs into the gauges.
+- A dive of 609 words, whose ribbon took 2.3 seconds, and whose challenge link of 10,700 characters opened.
