@@ -251,3 +251,31 @@ test "a dive that took more hints than it ends with words still makes a challeng
   expect tab.copied()?.ends_with(link) == true
   expect rival_gauge(open_link(link, browser: "friend"))[0] == "16"
 }
+
+test "hints that outnumber the words still lose a race, and count against whoever races the link" {
+  set_time_limit(240s)
+  tab = open_link(challenge_link(whole_dive, hints: 4))
+  tab.resize(400, 700)
+  for word in "an at to it in is on no so we he me".words() {
+    tab.click("Hint")
+    enter(tab, word)
+  }
+
+  for _ in 0..12 { tab.click("Take back") }
+  finish(tab, best_dive)
+  for is_reloaded in [false, true] {
+    if is_reloaded { tab.reload() }
+    expect text_of(tab, ".outcome h2") == "You lose, 20 to 17"
+    expect tab.texts(css("dd"))[..2] == ["8", "12"]
+    expect tab.is_visible("Finish canyon 7 with no hints to set a record.")
+  }
+
+  tab.click("Copy challenge link")
+  link = challenge_link(best_dive, hints: 12)
+  expect tab.copied()?.ends_with(link) == true
+  friend = open_link(link, browser: "friend")
+  friend.resize(400, 700)
+  expect rival_gauge(friend)[0] == "20"
+  finish(friend, whole_dive)
+  expect text_of(friend, ".outcome h2") == "You win, 13 to 20"
+}
