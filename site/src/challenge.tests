@@ -23,7 +23,7 @@ test "any finished dive comes back from its code, with every flap and catch" (
   number: CanyonNumber,
   opening: List<(u8, Layout)>,
   last_layout: Layout,
-  hints: u8,
+  hints: Size,
 ) {
   set_time_limit(120s)
   words = List.filled_by(400, at => vocabulary.words[at * 40])
@@ -36,10 +36,9 @@ test "any finished dive comes back from its code, with every flap and catch" (
     dive.play(word, last_layout, words)
   }
 
-  taken = Int(hints) % (dive.strokes.size + 1)
-  found = rival_in(code_of(dive, taken), number, words)
+  found = rival_in(code_of(dive, hints), number, words)
   expect found.map(rival => (rival.dive, rival.hints))
-    == if dive.is_finished() { some((dive, taken)) } else { none }
+    == if dive.is_finished() { some((dive, hints)) } else { none }
 }
 
 test "a dive that ends early or late, or has a word that would be refused, is refused whole" {

@@ -31,6 +31,9 @@ pub fn HintTally.counted(self, dive: Dive) -> Size {
   claim result
     == if dive.is_finished() and @seen() > dive.strokes.size { dive.strokes.size } else { @seen() }
 
+  // No hint is ever dropped from a score.
+  claim result == @seen()
+
   // A hinted dive never passes for one that could set a record.
   claim (result == 0) == (@seen() == 0)
 

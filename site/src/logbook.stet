@@ -37,6 +37,9 @@ pub fn words_of(dive: Dive) -> List<SavedWord> {
 }
 
 pub fn SavedDive.from(dive: Dive, hints: HintTally, rival: SavedRival?) -> SavedDive {
+  // Saving a dive neither drops a hint nor adds one.
+  claim result.hints().seen() == hints.seen()
+
   SavedDive {
     canyon: dive.canyon.number,
     words: words_of(dive),

@@ -69,6 +69,12 @@ pub fn SavedRival.replay(self, canyon: CanyonNumber, vocabulary: [Text]) -> Riva
       and logbook.has_words(rival.dive, @words)
   }
 
+  // A whole dive is never turned away for the number of hints that it took.
+  claim if SavedDive { canyon, words: @words }.replay(vocabulary) returns played {
+    is_whole = played.strokes.size == @words.size and courses_eaten(played.strokes) == 8
+    (result is not none) == (is_whole and Size.of(@hints) is not none)
+  }
+
   if not (0 <= @hints <= @words.size) { return none }
   dive = SavedDive { canyon, words: @words }.replay(vocabulary)
   if dive.strokes.size < @words.size or not dive.is_finished() { return none }
