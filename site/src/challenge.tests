@@ -55,12 +55,12 @@ test "a dive that ends early or late, or has a word that would be refused, is re
   expect read_in_7(challenge_code(words)) is none
 }
 
-test "a rival has from no hints to one for each word" {
+test "a rival may have more hints than words, but not a number that no dive could count" {
   accepted = [-1, 0, 8, 9, Int.max_value()].filter_map(
     hints => read_in_7(challenge_code(best_dive, hints: hints))?.hints
   )
 
-  expect accepted == [0, 8]
+  expect accepted == [0, 8, 9]
 }
 
 test "a code is refused if it's for another canyon, or names no layout that there is" {

@@ -34,7 +34,7 @@ pub var draft = ""
 pub var was_refused = false
 
 var hint_tally = opening_dive().hints()
-pub live hints_taken = @hint_tally.counted(@dive)
+pub live hints_taken = @hint_tally.seen()
 
 pub var playhead = Playhead(playback.all_flaps(@dive).size)
 

@@ -5,7 +5,8 @@ import ./dive { Dive }
 // which has since been taken back.
 pub data HintTally { turns: Set<Int> = Set(), abandoned: Size = 0 }
 
-pub spec fn HintTally.seen(self) -> Int { @turns.size + @abandoned }
+// All of these go into the dive's score, even if it ends with fewer words.
+pub fn HintTally.seen(self) -> Int { @turns.size + @abandoned }
 
 // Asking again on the same turn doesn't count as another hint.
 pub fn HintTally.add(edit self, dive: Dive) {
@@ -24,22 +25,4 @@ pub fn HintTally.step_back(edit self, dive: Dive) {
   }
 
   if @turns.swap_remove(dive.strokes.size + 1) { @abandoned += 1 }
-}
-
-// The hints that go into the dive's score.
-pub fn HintTally.counted(self, dive: Dive) -> Size {
-  claim result
-    == if dive.is_finished() and @seen() > dive.strokes.size { dive.strokes.size } else { @seen() }
-
-  // No hint is ever dropped from a score.
-  claim result == @seen()
-
-  // A hinted dive never passes for one that could set a record.
-  claim (result == 0) == (@seen() == 0)
-
-  // A challenge with more hints than words is refused, and a finished dive's mustn't be.
-  claim if dive.is_finished() { result <= dive.strokes.size }
-
-  total = @turns.size + @abandoned
-  if dive.is_finished() { min(total, dive.strokes.size) } else { total }
 }

@@ -43,6 +43,14 @@ test "only a finished dive's ribbon offers a challenge, which opens a race in an
   expect friend.address() == "/?canyon=7" and friend.is_focused("Your word")
 }
 
+test "a challenge with the most hints that can be counted opens, and lasts through a reload" {
+  set_time_limit(120s)
+  tab = open_link(challenge_link(best_dive, hints: 1 << 56))
+  expect standing(tab) == ("0", some("72057594037927944"))
+  tab.reload()
+  expect standing(tab) == ("0", some("72057594037927944"))
+}
+
 test "a challenge that can't be read is said to be so, and changes nothing" {
   set_time_limit(180s)
   is_pasted = each(false, true)

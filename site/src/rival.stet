@@ -6,8 +6,6 @@ import ./logbook { SavedDive, SavedWord }
 
 pub type Rival { pub readonly dive: Dive, pub readonly hints: Size }
   claim courses_eaten(@dive.strokes) == 8
-  // A finished dive counts at most one hint for each word.
-  claim @hints <= @dive.strokes.size
 
 pub fn Rival.score(self) -> Int { @dive.strokes.size + @hints }
 
@@ -75,10 +73,10 @@ pub fn SavedRival.replay(self, canyon: CanyonNumber, vocabulary: [Text]) -> Riva
     (result is not none) == (is_whole and Size.of(@hints) is not none)
   }
 
-  if not (0 <= @hints <= @words.size) { return none }
+  hints = try Size.of(@hints)
   dive = SavedDive { canyon, words: @words }.replay(vocabulary)
   if dive.strokes.size < @words.size or not dive.is_finished() { return none }
-  Rival { dive, hints: @hints }
+  Rival { dive, hints }
 }
 
 // A rival that comes back from a dive's words has exactly that dive's flaps and catches.

@@ -245,11 +245,11 @@ test "a dive that took more hints than it ends with words still makes a challeng
   expect hints_counted(tab) == "9"
   tab.click("Take back")
   finish(tab, best_dive)
-  expect tab.name_of(css("#poster")) == "Canyon 7 · 8 of 8 eaten · 8 words · 8 hints"
+  expect tab.name_of(css("#poster")) == "Canyon 7 · 8 of 8 eaten · 8 words · 9 hints"
   tab.click("Copy challenge link")
-  link = challenge_link(best_dive, hints: 8)
+  link = challenge_link(best_dive, hints: 9)
   expect tab.copied()?.ends_with(link) == true
-  expect rival_gauge(open_link(link, browser: "friend"))[0] == "16"
+  expect rival_gauge(open_link(link, browser: "friend"))[0] == "17"
 }
 
 test "hints that outnumber the words still lose a race, and count against whoever races the link" {
