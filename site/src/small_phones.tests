@@ -1,0 +1,52 @@
+import test_tabs { BoundingBox, BrowserTab, css, open_blank_tab }
+import ./helpers { challenge_link, swim_words, whole_dive }
+
+with test_tabs
+
+fn open_phone(link: Str, width: Int, height: Int) -> BrowserTab {
+  tab = open_blank_tab()
+  tab.add_touch_screen()
+  tab.set_frame_rate(5)
+  tab.resize(width, height)
+  tab.visit(link)
+  tab
+}
+
+fn is_on_screen(box: BoundingBox, width: Int, height: Int) -> Bool {
+  0.0 <= box.x <= F64(width) - box.width and 0.0 <= box.y <= F64(height) - box.height
+}
+
+// What keeps someone from playing in a window of this size, if anything does.
+fn faults(tab: BrowserTab, width: Int, height: Int) -> List<Text> {
+  var found = List<Text>()
+  canyon = tab.bounding_box(css("#stage"))
+  if canyon.height < 140.0 { found.push("{canyon.height} px of canyon") }
+  panels = tab.bounding_boxes(css("#readings, aside, .helm"))
+  if panels.any(panel => panel.overlaps(canyon)) { found.push("the canyon is covered") }
+  controls = tab.bounding_boxes(css("button, input, select"))
+  if not (controls + panels + [canyon]).all(box => is_on_screen(box, width, height)) {
+    found.push("something is off the screen")
+  }
+
+  found
+}
+
+test "a small phone shows 140 pixels of canyon and every key, with or without a rival" {
+  set_time_limit(120s)
+  (width, height) = each((375, 553), (320, 568))
+  is_racing = each(true, false)
+  tab = open_phone(if is_racing { challenge_link(whole_dive) } else { "/?canyon=7" }, width, height)
+  expect tab.bounding_boxes(css(".half button")).size == 26
+  expect ["Swim", "Hint", "Take back", "Ribbon", "Delete a letter"].all(it => tab.is_visible(it))
+  expect tab.is_visible("Stop racing") == is_racing
+  expect faults(tab, width, height) == []
+  expect tab.has_text(css("aside"), "golden ring") and tab.is_visible("moon spins the other")
+
+  // The title has one line.
+  expect tab.bounding_box(css("h1")).height < 24.0
+
+  tab.type("Your word", "responsibilities")
+  expect faults(tab, width, height) == []
+  swim_words(tab, "hockey")
+  expect faults(tab, width, height) == []
+}
