@@ -1,5 +1,5 @@
 import test_tabs { BoundingBox, BrowserTab, css, open_blank_tab }
-import ./helpers { challenge_link, swim_words, whole_dive }
+import ./helpers { best_dive, challenge_link, enter, swim_words, whole_dive }
 
 with test_tabs
 
@@ -49,4 +49,23 @@ test "a small phone shows 140 pixels of canyon and every key, with or without a 
   expect faults(tab, width, height) == []
   swim_words(tab, "hockey")
   expect faults(tab, width, height) == []
+}
+
+// The sizes are on both sides of each one at which the styles change.
+test "any upright phone from 320 by 553 has that room, with the longest advice and figures too" {
+  set_time_limit(180s)
+  has_words = each(false, true)
+  tab = open_phone(challenge_link(best_dive, hints: 1000), 320, 553)
+  if has_words {
+    for word in "hockey anthem able health auburn ago indigo hill".words() { enter(tab, word) }
+    tab.reload()
+  }
+
+  tab.type("Your word", "mwmwmwmwmwmwmwmw")
+  for width in [320, 359, 360, 375, 420, 540] {
+    for height in [553, 639, 640, 699, 700] {
+      tab.resize(width, height)
+      expect (width, height, faults(tab, width, height)) == (width, height, [])
+    }
+  }
 }

@@ -1,5 +1,6 @@
 import ../helpers { dive_after, whole_dive }
 import ../playback { Playhead }
+import ../vocabulary
 
 // Shows one frame, in which this many of the dive's flaps have been swum.
 fn watch(edit motion: Motion, dive: Dive, flaps_done: Size) {
@@ -67,5 +68,32 @@ test "sparks are only ever where food was caught since the picture started" (
     watch(edit motion, dive, flaps_done)
     latest = catches_of(dive).last_where(((flaps, _)) => joined < flaps <= flaps_done)
     expect motion.last_catch?.at == latest.map(((_, place)) => place)
+  }
+}
+
+// No part of the octopus is as far as 95 m from its place.
+test "even a picture that's 140 pixels high has the whole octopus, whatever is previewed" (
+  turns: u8,
+  pick: u16,
+) {
+  words = whole_dive.words().list()
+  dive = dive_after(words[..Int(turns) % words.size].join(" "))
+  flaps = playback.all_flaps(dive)
+  shown = Scene {
+    dive,
+    swimmer: playback.swimmer(flaps, Playhead(flaps.size)),
+    meal: playback.meal(dive, flaps.size),
+    wake: [],
+    preview: dive.preview(vocabulary.words[Int(pick) % vocabulary.words.size], :qwerty),
+    is_playable: true,
+    is_on_target: false,
+  }
+
+  camera = shown.framing(Vector(320.0, 140.0))
+  for room in [
+    shown.swimmer.position - camera.top_left(),
+    camera.bottom_right() - shown.swimmer.position,
+  ] {
+    expect room.x > 95.0 and room.y > 95.0
   }
 }
