@@ -42,3 +42,12 @@ hgroup p { margin: 0; color: #b9c8e6; font-size: 0.8rem }
   .racing :global(canvas) { grid-area: 2 / 1 / 3 / 2 }
   .racing header { padding-block: 0.35rem }
 }
+
+/* On a small phone the title has one line, above the gauges, and both are as high as a button. */
+@media (max-width: 540px) and (max-height: 699px), (max-width: 359px) {
+  header { display: grid; grid-template-columns: minmax(0, 1fr) auto; gap: 0; padding-block: 0 }
+  hgroup { display: flex; gap: 0.5rem; align-items: baseline; white-space: nowrap }
+  h1 { font-size: 0.9rem; line-height: 1.25; white-space: nowrap }
+  hgroup p { font-size: 0.75rem; line-height: 1.25 }
+  .buttons { grid-area: 1 / 2 / 3 / 3 }
+}

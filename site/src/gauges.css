@@ -65,3 +65,11 @@ dd { display: flex; gap: 4px; align-items: center; height: 1.6rem; margin: 0; fo
   .rival dt { font-size: 0.6rem; letter-spacing: 0.06em }
   .rival dd { height: 1.2rem; font-size: 0.85rem }
 }
+
+/* A small phone needs the room for its canyon. */
+@media (max-width: 540px) and (max-height: 699px), (max-width: 359px) {
+  dt { line-height: 1 }
+  dd { height: 1.1rem }
+  .rival { gap: 2vw; padding-block: 0 }
+  .rival button { padding-inline: 0.5rem; font-size: 0.8rem }
+}

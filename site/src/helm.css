@@ -2,6 +2,7 @@
   --key-gap: 4px;
   --key-width: clamp(1.5rem, (100vw - 30rem) / 10, 2.4rem);
   --key-height: 2.2rem;
+  --field-height: 3.1rem;
 
   display: grid;
   grid-template-columns: auto minmax(0, 30rem) auto;
@@ -38,6 +39,10 @@
   .take-back span { display: none }
 }
 
+@container (width < 20.25rem) {
+  .tools button:not(.icon) { padding-inline: 0.15rem; font-size: 0.875rem }
+}
+
 p { margin: 0; min-height: 1.5em; text-align: center; color: #b9c8e6 }
 .on-target { color: var(--gold); font-weight: 600 }
 .refused { color: var(--coral) }
@@ -68,4 +73,20 @@ p { margin: 0; min-height: 1.5em; text-align: center; color: #b9c8e6 }
 
   .middle { gap: 0.2rem }
   p { font-size: 0.8rem }
+}
+
+/* A small phone needs the room for its canyon. */
+@media (max-width: 540px) and (max-height: 699px) {
+  .helm {
+    --key-gap: 3px;
+    --key-height: 2.2rem;
+    --field-height: 2.75rem;
+
+    row-gap: 2px;
+    padding-block: 4px;
+    line-height: 1.1;
+  }
+
+  .middle { gap: 2px }
+  p { min-height: 0; font-size: 0.8rem }
 }

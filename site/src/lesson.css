@@ -13,6 +13,7 @@ aside {
 
 p { margin: 0; color: #d5e0f5 }
 small { color: #b9c8e6 }
+.in-brief { display: none }
 
 .examples { display: grid; gap: 0.35rem }
 
@@ -40,4 +41,14 @@ button span { letter-spacing: 0.1em }
   aside { top: 3.75rem; width: 14rem; gap: 0.3rem; padding: 0.5rem; font-size: 0.75rem }
   button { min-height: 0; padding-block: 0.1rem }
   .wide-only { display: none }
+}
+
+/* A small phone has room for only two lines of it. */
+@media (max-width: 540px) and (max-height: 639px), (max-width: 359px) {
+  aside { gap: 3px; padding-block: 3px; line-height: 1.15 }
+  p { font-size: 0.75rem }
+  button { min-height: 0; padding: 2px; font-size: 0.8rem; line-height: inherit }
+  small { font-size: 0.7rem }
+  .in-full { display: none }
+  .in-brief { display: block }
 }

@@ -15,8 +15,11 @@ pub view Lesson() {
   (left, right, both) = examples(game.layout)
 
   <aside aria-label="How to play">
-    <p>
+    <p class="in-full">
       "Every letter flaps a fin. Land one in the golden ring to eat, and catch all eight morsels in as few words as you can."
+    </p>
+    <p class="in-brief">
+      "Type a word. Every letter flaps a fin. Land in the golden ring to eat, in as few words as you can."
     </p>
     <div class="examples">
       <Example word={left} effect="spins one way"/>

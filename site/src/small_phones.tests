@@ -52,7 +52,7 @@ test "a small phone shows 140 pixels of canyon and every key, with or without a 
 }
 
 // The sizes are on both sides of each one at which the styles change.
-test "any upright phone from 320 by 553 has that room, with the longest advice and figures too" {
+test "any upright phone from 320 by 553 has that room, with two lines of advice and long figures" {
   set_time_limit(180s)
   has_words = each(false, true)
   tab = open_phone(challenge_link(best_dive, hints: 1000), 320, 553)

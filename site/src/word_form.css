@@ -12,7 +12,7 @@ input, .letters {
 
 input {
   width: 100%;
-  height: 3.1rem;
+  height: var(--field-height);
   padding: 0;
   text-align: center;
   color: transparent;
