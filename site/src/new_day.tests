@@ -1,0 +1,69 @@
+import clock { FakeClock }
+import test_tabs { BrowserTab, becomes_true, css, wait }
+import ./helpers { eighth_canyon_dive, enter, finish, open_link, text_of }
+
+// It's 23:50 on January 8, 2027, whose canyon is 8.
+with test_tabs, Clock = FakeClock { ms: 1_799_452_200_000 }
+
+fn open_page() -> BrowserTab {
+  tab = open_link("/")
+  tab.resize(400, 700)
+  tab
+}
+
+fn pass_midnight(tab: BrowserTab) {
+  tab.hide()
+  wait(15m)
+  tab.show()
+}
+
+fn steering(tab: BrowserTab) -> (Text, Text) { (text_of(tab, "hgroup p"), text_of(tab, "#words")) }
+
+const finished_caption = "Canyon 8 · 8 of 8 eaten · 9 words · 0 hints"
+
+test "the day after a finished dive, a reload opens the new canyon, and the logbook has the old" {
+  set_time_limit(120s)
+  tab = open_page()
+  finish(tab, eighth_canyon_dive)
+  tab.reload()
+  pass_midnight(tab)
+  expect tab.name_of(css("#poster")) == finished_caption
+  tab.reload()
+  expect steering(tab) == ("Canyon 9", "0")
+  tab.click("Logbook")
+  expect tab.texts(css("tbody tr"))
+    == ["Canyon 9 Today None yet", "Canyon 8 9 words Race See ribbon"]
+  tab.click("Canyon 8")
+  expect tab.name_of(css("#poster")) == finished_caption
+}
+
+test "an unfinished dive goes on the next day, and its ribbon stays until the page is reloaded" {
+  set_time_limit(180s)
+  words = eighth_canyon_dive.words().list()
+  tab = open_page()
+  for word in words[..3] { enter(tab, word) }
+  pass_midnight(tab)
+  tab.reload()
+  expect steering(tab) == ("Canyon 8", "3")
+  for word in words[3..] { enter(tab, word) }
+  expect becomes_true(30s, () => tab.is_visible(css("#poster")))
+  for button in ["Logbook", "Close", "Logbook", "See ribbon", "Back to your dive"] {
+    tab.click(button)
+  }
+
+  wait(10s)
+  expect text_of(tab, "h1") == "A well-fed octopus"
+    and tab.name_of(css("#poster")) == finished_caption
+  tab.reload()
+  expect steering(tab) == ("Canyon 9", "0")
+}
+
+test "a new canyon with no words in it doesn't take the place of the day's" {
+  set_time_limit(120s)
+  tab = open_page()
+  enter(tab, "water")
+  for button in ["Ribbon", "New canyon", "Leave"] { tab.click(button) }
+  expect steering(tab).0 != "Canyon 8"
+  tab.visit("/")
+  expect steering(tab) == ("Canyon 8", "0")
+}
