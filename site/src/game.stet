@@ -93,7 +93,7 @@ pub fn asked_canyon() -> CanyonNumber? { CanyonNumber.of(try router.query("canyo
 fn opening_dive() -> SavedDive {
   if asked_canyon() is some(number) { return saved_in(number) }
   today = canyon_of_the_day(Clock.now())
-  @saved_dives.value.by_canyon.get(today) else @latest_dive.value else SavedDive { canyon: today }
+  @saved_dives.value.opening(today, @latest_dive.value, vocabulary.words)
 }
 
 pub fn saved_in(number: CanyonNumber) -> SavedDive {

@@ -1,7 +1,7 @@
 // What's kept in the browser.
 import json { Json }
 import ./canyon { CanyonNumber }
-import ./dive { Dive }
+import ./dive { Dive, courses_eaten }
 import ./hint_tally { HintTally }
 import ./keyboard { Layout }
 import ./rival { Rival, SavedRival }
@@ -80,6 +80,34 @@ pub fn SavedDive.hides(self, words: [SavedWord], vocabulary: [Text]) -> Bool {
 // A tab's dives, by their canyons' numbers.
 pub data SavedDives { by_canyon: Map<Int, SavedDive> = Map() }
 pub SavedDives is Json
+
+// The dive that an address with no number opens.
+pub fn SavedDives.opening(
+  self,
+  today: CanyonNumber,
+  latest: SavedDive?,
+  vocabulary: [Text],
+) -> SavedDive {
+  // A dive in the day's canyon comes first, and is never passed over for a fresh one.
+  claim if @by_canyon.get(today) is some(own) { result == own }
+  claim if not @by_canyon.has(today) and latest is none { result == SavedDive { canyon: today } }
+  claim if not @by_canyon.has(today)
+    and latest is some(last)
+    and last.replay(vocabulary) returns played {
+    goes_on = last.canyon == today or (played.strokes.size > 0 and courses_eaten(played.strokes) < 8)
+    result == if goes_on { last } else { SavedDive { canyon: today } }
+  }
+
+  // Nobody is kept from the day's canyon by a dive that's over, or that never began.
+  claim if result.canyon != today
+    and not @by_canyon.has(today)
+    and result.replay(vocabulary) returns opened {
+    opened.strokes.size > 0 and not opened.is_finished()
+  }
+
+  _ = vocabulary
+  @by_canyon.get(today) else latest else SavedDive { canyon: today }
+}
 
 // The fewest words that each canyon has been finished in, without a hint, and the dives that did
 // it. A record from before dives were kept has none.

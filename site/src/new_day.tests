@@ -1,6 +1,6 @@
 import clock { FakeClock }
-import test_tabs { BrowserTab, becomes_true, css, wait }
-import ./helpers { eighth_canyon_dive, enter, finish, open_link, text_of }
+import test_tabs { BrowserTab, becomes_true, css, open_blank_tab, wait }
+import ./helpers { eighth_canyon_dive, enter, finish, open_link, text_of, whole_dive }
 
 // It's 23:50 on January 8, 2027, whose canyon is 8.
 with test_tabs, Clock = FakeClock { ms: 1_799_452_200_000 }
@@ -66,4 +66,17 @@ test "a new canyon with no words in it doesn't take the place of the day's" {
   expect steering(tab).0 != "Canyon 8"
   tab.visit("/")
   expect steering(tab) == ("Canyon 8", "0")
+}
+
+test "a finished dive that's saved only as a tab's latest stays at its link" {
+  set_time_limit(120s)
+  words = whole_dive.words().list().map(word => "\{\"word\": \"{word}\", \"layout\": \"qwerty\"}")
+  tab = open_blank_tab()
+  tab.set_frame_rate(5)
+  tab.store(:session, "dive", "\{\"canyon\": 7, \"words\": [{words.join(", ")}]}")
+  tab.visit(each("/", "/?canyon=8"))
+  expect steering(tab) == ("Canyon 8", "0")
+  enter(tab, "water")
+  tab.visit("/?canyon=7")
+  expect tab.texts(css(".word")).join(" ") == whole_dive
 }
