@@ -23,8 +23,11 @@ live latest_dive = storage.slot<SavedDive?>("dive", none, area: :session)
 live settings = storage.slot("settings", Settings {})
 live records = storage.slot("records", Records {})
 
-pub var dive = opening_dive().replay(vocabulary.words)
-pub var opponent = rival_of(opening_dive())
+// This is read once, so that the dive, its rival and its hints are all of one canyon at midnight.
+var opened = opening_dive()
+
+pub var dive = @opened.replay(vocabulary.words)
+pub var opponent = rival_of(@opened)
 
 // This is read once, so that another tab can't change the layout in the middle of a word.
 pub var layout = @settings.value.layout
@@ -33,7 +36,7 @@ pub var layout = @settings.value.layout
 pub var draft = ""
 pub var was_refused = false
 
-var hint_tally = opening_dive().hints()
+var hint_tally = @opened.hints()
 pub live hints_taken = @hint_tally.seen()
 
 pub var playhead = Playhead(playback.all_flaps(@dive).size)
@@ -89,11 +92,18 @@ fn asked_kept_dive() -> Rival? {
 pub fn asked_canyon() -> CanyonNumber? { CanyonNumber.of(try router.query("canyon")?.to_int()) }
 
 // This tab's dive in the canyon that the address asks for, or else in the day's. If it has none in
-// the day's, it goes on with its latest, which may have begun before midnight.
+// the day's, its latest goes on if that's under way, as one that began before midnight may be.
 fn opening_dive() -> SavedDive {
   if asked_canyon() is some(number) { return saved_in(number) }
   today = canyon_of_the_day(Clock.now())
   @saved_dives.value.opening(today, @latest_dive.value, vocabulary.words)
+}
+
+// The oldest saves have only a latest dive, which the next word in another canyon would replace.
+task file_latest_dive {
+  latest = @latest_dive.value else return
+  if @saved_dives.value.by_canyon.has(latest.canyon) { return }
+  @saved_dives.change(it => it.by_canyon[latest.canyon] = latest)
 }
 
 pub fn saved_in(number: CanyonNumber) -> SavedDive {

@@ -105,8 +105,14 @@ pub fn SavedDives.opening(
     opened.strokes.size > 0 and not opened.is_finished()
   }
 
-  _ = vocabulary
-  @by_canyon.get(today) else latest else SavedDive { canyon: today }
+  if @by_canyon.get(today) is some(own) { return own }
+  if latest is some(last) {
+    if last.canyon == today { return last }
+    dive = last.replay(vocabulary)
+    if not dive.strokes.is_empty() and not dive.is_finished() { return last }
+  }
+
+  SavedDive { canyon: today }
 }
 
 // The fewest words that each canyon has been finished in, without a hint, and the dives that did
