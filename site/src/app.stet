@@ -1,5 +1,6 @@
 import widgets/dialog
 import widgets/toasts
+import ./copier { BrowserCopier, Copier }
 import ./game
 import ./gauges { Gauges, RivalGauge }
 import ./helm { Helm }
@@ -10,6 +11,8 @@ import ./sound { MuteButton }
 import ./stage { Stage }
 import ./summary { KeptSummary, Summary }
 import ./word_form
+
+with Copier = BrowserCopier {}
 
 live takes_keys = game.is_in_view and not race.start.running
 

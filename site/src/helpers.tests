@@ -1,6 +1,6 @@
 import codec
 import crc
-import test_tabs { BrowserTab, TestColor, css, open_blank_tab, wait }
+import test_tabs { BoundingBox, BrowserTab, TestColor, css, open_blank_tab, wait }
 import ./dive { Dive }
 import ./vocabulary
 
@@ -50,6 +50,19 @@ pub fn open_link(link: Str, browser: Str = "tab") -> BrowserTab {
 }
 
 pub fn open_canyon() -> BrowserTab { open_link("/?canyon=7") }
+
+pub fn open_phone(link: Str, width: Int, height: Int) -> BrowserTab {
+  tab = open_blank_tab()
+  tab.add_touch_screen()
+  tab.set_frame_rate(5)
+  tab.resize(width, height)
+  tab.visit(link)
+  tab
+}
+
+pub fn is_on_screen(box: BoundingBox, width: Int, height: Int) -> Bool {
+  0.0 <= box.x <= F64(width) - box.width and 0.0 <= box.y <= F64(height) - box.height
+}
 
 pub fn enter(tab: BrowserTab, word: Str) {
   tab.type("Your word", word)

@@ -5,6 +5,7 @@ import widgets/dialog
 import widgets/toasts
 import ./canyon { CanyonNumber, canyon_count }
 import ./challenge
+import ./copier { Copier }
 import ./dive { Dive }
 import ./game
 import ./logbook_dialog
@@ -78,7 +79,7 @@ fn save_picture(number: CanyonNumber) {
 
 fn copy_link(ending: Str, effect: Str) {
   link = "{window.location.origin}{window.location.pathname}{ending}"
-  if await Clipboard.write(link) {
+  if await Copier.write(link) is :copied {
     toasts.show("Copied. Whoever opens it {effect}.", kind: :success)
   } else {
     toasts.show("This browser wouldn't copy it. The link is {link}", kind: :error, duration: 0s)

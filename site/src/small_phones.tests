@@ -1,20 +1,7 @@
-import test_tabs { BoundingBox, BrowserTab, css, open_blank_tab }
-import ./helpers { best_dive, challenge_link, enter, swim_words, whole_dive }
+import test_tabs { BrowserTab, css }
+import ./helpers { best_dive, challenge_link, enter, is_on_screen, open_phone, swim_words, whole_dive }
 
 with test_tabs
-
-fn open_phone(link: Str, width: Int, height: Int) -> BrowserTab {
-  tab = open_blank_tab()
-  tab.add_touch_screen()
-  tab.set_frame_rate(5)
-  tab.resize(width, height)
-  tab.visit(link)
-  tab
-}
-
-fn is_on_screen(box: BoundingBox, width: Int, height: Int) -> Bool {
-  0.0 <= box.x <= F64(width) - box.width and 0.0 <= box.y <= F64(height) - box.height
-}
 
 // What keeps someone from playing in a window of this size, if anything does.
 fn faults(tab: BrowserTab, width: Int, height: Int) -> List<Text> {
