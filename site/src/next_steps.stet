@@ -26,7 +26,11 @@ pub view NextSteps() {
     <button on.click={if await may_leave() { game.dive_again() }}>
       <Icon name={icons.rotate_ccw}/>"Dive again"
     </button>
-    <Sharing dive={game.dive} hints={game.hints_taken}/>
+    <Sharing
+      key={challenge.code_of(game.dive, game.hints_taken)}
+      dive={game.dive}
+      hints={game.hints_taken}
+    />
     if game.opponent is not none {
       <button class="ghost whole-row" on.click={game.stop_racing()}>"Stop racing"</button>
     }
@@ -37,22 +41,47 @@ pub view KeptSteps(kept: Rival) {
   <div>
     <button class="primary" on.click={logbook_dialog.close()}>"Back to your dive"</button>
     <button on.click={race.start(kept)}><Icon name={icons.flag}/>"Race"</button>
-    <Sharing dive={kept.dive} hints={kept.hints}/>
+    <Sharing key={challenge.code_of(kept.dive, kept.hints)} dive={kept.dive} hints={kept.hints}/>
   </div>
 }
 
+// A link that the browser wouldn't copy, and the id of the button that offered it.
+data Uncopied { link: Text, button: Text }
+
+// Give this the dive's code as its key, so that a notice doesn't stay on for another ribbon.
 view Sharing(dive: Dive, hints: Size) {
+  var uncopied: Uncopied? = none
+
+  fn copy_link(button: Str, ending: Str, effect: Str) {
+    link = "{window.location.origin}{window.location.pathname}{ending}"
+    if await Copier.write(link) is :copied {
+      @uncopied = none
+      toasts.show("Copied. Whoever opens it {effect}.", kind: :success)
+    } else {
+      @uncopied = Uncopied { link, button }
+
+      // The focus comes second, or it would scroll the other buttons off a phone's screen.
+      Window.scroll_into_view("uncopied")
+      Window.focus("uncopied-link")
+    }
+  }
+
   number = dive.canyon.number
 
   <button on.click={await save_picture(number)}><Icon name={icons.download}/>"Save picture"</button>
-  <button on.click={await copy_link("?canyon={number}", "dives in the same canyon")}>
+  <button
+    id="copy-canyon"
+    on.click={await copy_link("copy-canyon", "?canyon={number}", "dives in the same canyon")}
+  >
     <Icon name={icons.link}/>"Copy canyon link"
   </button>
   if dive.is_finished() {
     <button
+      id="copy-challenge"
       class="whole-row"
       on.click={
         await copy_link(
+          "copy-challenge",
           "?canyon={number}#challenge={challenge.code_of(dive, hints)}",
           "races your ghost",
         )
@@ -61,6 +90,30 @@ view Sharing(dive: Dive, hints: Size) {
       <Icon name={icons.ghost}/>"Copy challenge link"
     </button>
   }
+  if @uncopied is some(shown) {
+    <UncopiedNotice
+      link={shown.link}
+      on.dismiss={
+        Window.focus(shown.button)
+        @uncopied = none
+      }
+    />
+  }
+}
+
+view UncopiedNotice(link: Str, on.dismiss) {
+  <aside id="uncopied" class="whole-row" on.keydown.escape={on.dismiss()}>
+    <p role="alert">"This browser wouldn't copy it. You can copy the link from here."</p>
+    <textarea
+      id="uncopied-link"
+      aria-label="The link"
+      readonly
+      rows="4"
+      value={link}
+      on.focus={document.element("textarea#uncopied-link").select()}
+    ></textarea>
+    <button on.click={on.dismiss()}>"Dismiss"</button>
+  </aside>
 }
 
 fn may_leave() -> Bool {
@@ -74,14 +127,5 @@ fn save_picture(number: CanyonNumber) {
   match await document.element("canvas#poster").blob("image/png") {
     some(png) => Files.download(File([png], name))
     none => toasts.show("This browser couldn't make the picture.", kind: :error)
-  }
-}
-
-fn copy_link(ending: Str, effect: Str) {
-  link = "{window.location.origin}{window.location.pathname}{ending}"
-  if await Copier.write(link) is :copied {
-    toasts.show("Copied. Whoever opens it {effect}.", kind: :success)
-  } else {
-    toasts.show("This browser wouldn't copy it. The link is {link}", kind: :error, duration: 0s)
   }
 }

@@ -1,5 +1,5 @@
 import json
-import test_tabs { BrowserTab, css, in_row }
+import test_tabs { BrowserTab, css, in_row, wait }
 import ./helpers {
   challenge_link, eighth_canyon_dive, finish, is_on_screen, open_canyon, open_link, open_phone,
   rival_gauge, whole_dive,
@@ -27,9 +27,13 @@ test "a challenge link that can't be copied is shown in a notice that can be clo
   finish(tab, whole_dive)
   tab.click("Copy challenge link")
   expect has_notice(tab) and is_on_screen(tab.bounding_box("Dismiss"), width, height)
+  expect is_on_screen(tab.bounding_box("Dive again"), width, height)
   link = tab.value("The link")
   expect link.starts_with("http") and link.ends_with(challenge_link(whole_dive))
   expect rival_gauge(open_link(challenge_link(whole_dive), browser: "friend"))[0] == "13"
+
+  // On the phone, Dismiss scrolls to where the finger was, and a tap at once would be a double tap.
+  wait(1s)
   if is_touched { tab.tap("Dismiss") } else { tab.click("Dismiss") }
   expect not has_notice(tab)
   tab.click("Copy challenge link")
@@ -68,7 +72,7 @@ test "either link is there in full, however long, in a notice that fits any wind
     ] {
       tab.press_in(button, "enter")
       expect is_on_screen(tab.bounding_box("Dismiss"), width, height)
-      expect is_on_screen(tab.bounding_box(css(".uncopied")), width, height)
+      expect is_on_screen(tab.bounding_box(css("#uncopied")), width, height)
       expect not tab.overflows_horizontally(css("html, .summary, section, textarea"))
       expect tab.value("The link").ends_with(ending) and tab.is_focused("The link")
       if key == "enter" { tab.press("tab") }
