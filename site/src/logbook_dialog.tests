@@ -1,7 +1,7 @@
-import test_tabs { BrowserTab, css, wait }
+import test_tabs { BrowserTab, css, in_row, wait }
 import ./helpers {
-  best_dive, challenge_link, enter, finish, mixed_dive, open_canyon, open_link, rival_gauge,
-  text_of, whole_dive,
+  best_dive, challenge_link, eighth_canyon_dive, enter, finish, mixed_dive, open_canyon, open_link,
+  own_gauges, rival_gauge, swim_words, text_of, whole_dive,
 }
 
 with test_tabs
@@ -185,4 +185,32 @@ test "a kept dive's ribbon is hidden while the tab races it, even from another c
   for button in ["Logbook", "See ribbon"] { tab.click(button) }
   expect tab.texts(css("h1")) == ["Your best dive"]
   expect tab.texts(css(".word")).join(" ") == whole_dive
+}
+
+fn open_with_two_records(address: Str) -> BrowserTab {
+  tab = open_canyon()
+  tab.resize(400, 700)
+  finish(tab, whole_dive)
+  tab.visit("/?canyon=8")
+  finish(tab, eighth_canyon_dive)
+  tab.visit(address)
+  tab
+}
+
+fn see_ribbon(tab: BrowserTab, number: Int) {
+  tab.click("Logbook")
+  tab.click(in_row("Canyon {number}", "See ribbon"))
+  expect tab.name_of(css("#poster")).starts_with("Canyon {number} ")
+}
+
+test "Back to your dive takes one press from a second kept ribbon" {
+  set_time_limit(180s)
+  tab = open_with_two_records("/?canyon=9")
+  swim_words(tab, "water")
+  for second in [8, 7] {
+    for number in [7, second] { see_ribbon(tab, number) }
+    tab.click("Back to your dive")
+    expect tab.address() == "/?canyon=9" and text_of(tab, "hgroup p") == "Canyon 9"
+    expect own_gauges(tab) == ["56 m", "1", "0 of 8"] and tab.is_focused("Your word")
+  }
 }
