@@ -1,3 +1,4 @@
+import random
 import test_tabs { BrowserTab, css, in_row, wait }
 import ./helpers {
   best_dive, challenge_link, eighth_canyon_dive, enter, finish, mixed_dive, open_canyon, open_link,
@@ -213,4 +214,60 @@ test "Back to your dive takes one press from a second kept ribbon" {
     expect tab.address() == "/?canyon=9" and text_of(tab, "hgroup p") == "Canyon 9"
     expect own_gauges(tab) == ["56 m", "1", "0 of 8"] and tab.is_focused("Your word")
   }
+}
+
+test "after any walk among kept ribbons, one press brings back the dive, and nothing saved has changed" {
+  set_time_limit(240s)
+  (address, seed) = each(("/?canyon=9", 1), ("/", 2))
+  var rng = random.new(seed)
+  tab = open_with_two_records(address)
+  swim_words(tab, "water")
+  tab.click("Hint")
+  left = (tab.address(), text_of(tab, "hgroup p"), own_gauges(tab))
+  saved =
+    (tab.stored(:session, "dives"), tab.stored(:session, "dive"), tab.stored(:local, "records"))
+  for _ in 0..6 {
+    tab.type("Your word", "isl")
+    var draft = "isl", ribbons = 1
+    see_ribbon(tab, 7)
+    for _ in 0..rng.below(5) {
+      match rng.below(6) {
+        0 => {
+          tab.reload()
+          draft = ""
+        }
+        1 if ribbons > 1 => {
+          tab.back()
+          ribbons -= 1
+        }
+        2 => for button in ["Logbook", "Close"] { tab.click(button) }
+        3 => {
+          tab.visit("{address}#logbook={if tab.address().ends_with("7") { 8 } else { 7 }}")
+          ribbons += 1
+        }
+        else => {
+          see_ribbon(tab, 7 + rng.below(2))
+          ribbons += 1
+        }
+      }
+    }
+
+    tab.click("Back to your dive")
+    expect (tab.address(), text_of(tab, "hgroup p"), own_gauges(tab)) == left
+    expect tab.value("Your word") == draft
+  }
+
+  expect saved.0 is not none and saved.1 is not none and saved.2 is not none
+  expect saved
+    == (tab.stored(:session, "dives"), tab.stored(:session, "dive"), tab.stored(:local, "records"))
+}
+
+test "a look at one kept ribbon leaves no extra step for the browser's Back" {
+  set_time_limit(180s)
+  tab = open_with_record()
+  tab.visit("/?canyon=9")
+  see_ribbon(tab, 7)
+  tab.click("Back to your dive")
+  tab.back()
+  expect tab.address() == "/?canyon=8"
 }
