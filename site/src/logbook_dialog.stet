@@ -11,13 +11,35 @@ import ./race
 data Entry { canyon: CanyonNumber }
 Entry is fields.Fields
 
+// Whether the history's step before this one is known to be the player's own dive.
+var is_over_dive = false
+
+task lose_track_of_history {
+  run while router.arrival == :back_forward
+
+  @is_over_dive = false
+}
+
 pub view LogbookButton() {
-  <button class="ghost opener" aria-label="Logbook" on.click={router.step("#logbook")}>
+  <button class="ghost opener" aria-label="Logbook" on.click={open()}>
     <Icon name={icons.book_open}/><span class="wide-only">"Logbook"</span>
   </button>
 }
 
-pub fn close() { router.return_to(router.with_current_query("?")) }
+fn open() {
+  @is_over_dive = not game.is_in_logbook
+  router.step("#logbook")
+}
+
+// This goes back to whatever the logbook was opened over, which may be a kept ribbon.
+fn close() { router.return_to(router.with_current_query("?")) }
+
+pub fn back_to_dive() {
+  if @is_over_dive { return close() }
+
+  // This leaves no bare "?" on an address with no number, unless its path is an odd one such as //.
+  router.replace(Href.on_this_site(router.url.cut('#').0) else router.with_current_query("?"))
+}
 
 pub view LogbookDialog() {
   var today = canyon_of_the_day(Clock.now())

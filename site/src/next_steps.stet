@@ -39,7 +39,7 @@ pub view NextSteps() {
 
 pub view KeptSteps(kept: Rival) {
   <div>
-    <button class="primary" on.click={logbook_dialog.close()}>"Back to your dive"</button>
+    <button class="primary" on.click={logbook_dialog.back_to_dive()}>"Back to your dive"</button>
     <button on.click={race.start(kept)}><Icon name={icons.flag}/>"Race"</button>
     <Sharing key={challenge.code_of(kept.dive, kept.hints)} dive={kept.dive} hints={kept.hints}/>
   </div>
