@@ -24,8 +24,7 @@ pub const mixed_dive =
   ("hockey anthem able", "beehive enveloping abdomens bleaker abruptly introductions")
 
 // These finish canyon 8.
-pub const eighth_canyon_dive =
-  "prediction improvement unfortunately hi implemented helicopters implementing beautifully department"
+pub const eighth_canyon_dive = "prediction improvement unfortunately hi implemented helicopters implementing beautifully department"
 
 // A challenge's code as README.md gives it, for any line at all.
 pub fn sealed(line: Str) -> Text { "{codec.base64_url(line)}.{crc.crc32(0, line).hex(8)}" }

@@ -92,16 +92,17 @@ pub fn SavedDives.opening(
   claim if @by_canyon.get(today) is some(own) { result == own }
   claim if not @by_canyon.has(today) and latest is none { result == SavedDive { canyon: today } }
   claim if not @by_canyon.has(today)
-    and latest is some(last)
-    and last.replay(vocabulary) returns played {
-    goes_on = last.canyon == today or (played.strokes.size > 0 and courses_eaten(played.strokes) < 8)
+      and latest is some(last)
+      and last.replay(vocabulary) returns played {
+    goes_on =
+      last.canyon == today or (played.strokes.size > 0 and courses_eaten(played.strokes) < 8)
     result == if goes_on { last } else { SavedDive { canyon: today } }
   }
 
   // Nobody is kept from the day's canyon by a dive that's over, or that never began.
   claim if result.canyon != today
-    and not @by_canyon.has(today)
-    and result.replay(vocabulary) returns opened {
+      and not @by_canyon.has(today)
+      and result.replay(vocabulary) returns opened {
     opened.strokes.size > 0 and not opened.is_finished()
   }
 

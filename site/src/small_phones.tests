@@ -1,5 +1,7 @@
 import test_tabs { BrowserTab, css }
-import ./helpers { best_dive, challenge_link, enter, is_on_screen, open_phone, swim_words, whole_dive }
+import ./helpers {
+  best_dive, challenge_link, enter, is_on_screen, open_phone, swim_words, whole_dive,
+}
 
 with test_tabs
 
