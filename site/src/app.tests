@@ -1,5 +1,5 @@
 import test_tabs { css, open_blank_tab }
-import ./helpers { challenge_link, enter, open_canyon, open_link, whole_dive }
+import ./helpers { challenge_link, enter, open_canyon, open_link, shrink_for_speed, whole_dive }
 
 with test_tabs
 
@@ -57,7 +57,7 @@ test "no control covers another or sticks out sideways, whatever the window's si
 test "random clicks, keys and reloads break nothing" {
   set_time_limit(180s)
   tab = open_canyon()
-  tab.resize(400, 700)
+  shrink_for_speed(tab)
   tab.set_frame_rate(1)
   enter(tab, "hockey")
   tab.run_random_steps(60)

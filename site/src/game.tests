@@ -1,6 +1,6 @@
 import random
 import test_tabs { css, open_blank_tab, wait }
-import ./helpers { enter, open_canyon, text_of, whole_dive }
+import ./helpers { enter, finish, open_canyon, poster_caption, text_of, whole_dive }
 
 with test_tabs
 
@@ -23,7 +23,7 @@ test "a reload keeps the dive, its hints and the layout, and a link to another c
   expect tab.value("Keyboard layout") == "dvorak"
   enter(tab, "island")
   tab.click("Ribbon")
-  expect tab.name_of(css("#poster")) == "Canyon 7 · 0 of 8 eaten · 2 words · 1 hint"
+  expect poster_caption(tab) == "Canyon 7 · 0 of 8 eaten · 2 words · 1 hint"
 
   tab.visit("/?canyon=8")
   expect text_of(tab, "hgroup p") == "Canyon 8" and text_of(tab, "#words") == "0"
@@ -42,7 +42,7 @@ test "leaving a dive partway has to be confirmed, and then frees its words" {
   expect tab.texts(css("dd")) == ["0 m", "0", "0 of 8"] and tab.is_focused("Your word")
   enter(tab, "hockey")
   tab.click("Ribbon")
-  expect tab.name_of(css("#poster")) == "Canyon 7 · 1 of 8 eaten · 1 word · 0 hints"
+  expect poster_caption(tab) == "Canyon 7 · 1 of 8 eaten · 1 word · 0 hints"
 }
 
 test "two tabs dive separately, and share the record that one of them sets" {
@@ -72,8 +72,7 @@ test "a dive with a hint sets no record" {
   set_time_limit(120s)
   tab = open_canyon()
   tab.click("Hint")
-  for word in whole_dive.words() { enter(tab, word) }
-  tab.click("Ribbon")
+  finish(tab, whole_dive)
   expect tab.is_visible("Finish canyon 7 with no hints to set a record.")
 }
 
@@ -90,14 +89,13 @@ test "a reload doesn't wipe out a hint, even one that's taken just before the la
   }
 
   tab.click("Ribbon")
-  expect tab.name_of(css("#poster")) == "Canyon 7 · 8 of 8 eaten · 13 words · 1 hint"
+  expect poster_caption(tab) == "Canyon 7 · 8 of 8 eaten · 13 words · 1 hint"
   expect tab.is_visible("Finish canyon 7 with no hints to set a record.")
 }
 
 test "a look at a friend's canyon doesn't lose the dive in this one" {
   tab = open_canyon()
-  enter(tab, "island")
-  enter(tab, "water")
+  enter(tab, "island water")
   tab.visit("/?canyon=8")
   enter(tab, "moon")
   tab.visit("/?canyon=7")

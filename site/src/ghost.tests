@@ -1,7 +1,7 @@
 import test_tabs { BrowserTab, becomes_true, css, wait }
 import ./helpers {
-  best_dive, challenge_link, dive_after, enter, mixed_dive, open_canyon, open_link, own_gauges,
-  played_on, rival_gauge, sealed, swim_words, text_of, whole_dive,
+  advice_line, best_dive, challenge_link, dive_after, enter, mixed_dive, open_canyon, open_link,
+  own_gauges, rival_gauge, shrink_for_speed, swim_words, text_of, whole_dive,
 }
 import ./keyboard { Layout }
 import ./vocabulary
@@ -72,7 +72,7 @@ test "the ghost swims a word for each of the player's, but not for a hint or a r
 test "the ghost rests after its last word, while the player swims on" with test_tabs {
   set_time_limit(180s)
   tab = open_link(challenge_link(best_dive, hints: 8))
-  tab.resize(400, 700)
+  shrink_for_speed(tab)
   swim_words(tab, "hockey anthem able health auburn ago indigo hill")
   expect settles_at(tab, ["16", "2,508 m", "8 of 8"]) and text_of(tab, "#eaten") == "5 of 8"
   swim_words(tab, "abbeys")
@@ -82,14 +82,14 @@ test "the ghost rests after its last word, while the player swims on" with test_
 test "the ghost swims each word on its own layout, and leaves the player's alone" with test_tabs {
   set_time_limit(180s)
   friend = open_canyon()
-  for word in mixed_dive.0.words() { enter(friend, word) }
+  enter(friend, mixed_dive.0)
   friend.type("Keyboard layout", "Dvorak")
-  for word in mixed_dive.1.words() { enter(friend, word) }
+  enter(friend, mixed_dive.1)
   for button in ["Ribbon", "Copy challenge link"] { friend.click(button) }
   fragment = friend.copied()?.cut('#').1 else panic("no challenge")
 
   tab = open_link("/?canyon=8", browser: "rival")
-  tab.resize(400, 700)
+  shrink_for_speed(tab)
   tab.type("Keyboard layout", "Colemak")
   tab.visit("/?canyon=7#{fragment}")
   depths = ["230", "467", "636", "933", "1,274", "1,603", "1,808", "2,128", "2,505"]
@@ -125,7 +125,7 @@ test "advice, hints and gauges are the same with a rival as without one" with te
   for word in "water hockey anthem illustrating".words() {
     seen = [alone, racing].map(tab => {
       tab.type("Your word", word)
-      advice = text_of(tab, ".helm [role=status]")
+      advice = advice_line(tab)
       swim_words(tab, word)
       tab.click("Hint")
       (advice, own_gauges(tab), tab.value("Your word"))

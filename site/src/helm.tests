@@ -1,5 +1,5 @@
 import test_tabs { css }
-import ./helpers { enter, open_canyon, text_of }
+import ./helpers { advice_line, enter, open_canyon }
 import ./keyboard { Layout }
 import ./model { Model }
 import ./vocabulary
@@ -9,13 +9,13 @@ with test_tabs
 test "the page says what a word would do, and why one is refused" {
   tab = open_canyon()
   tab.press("enter")
-  expect text_of(tab, ".helm [role=status]") == "The krill is 336 m away. Favor your right hand."
+  expect advice_line(tab) == "The krill is 336 m away. Favor your right hand."
   tab.type("Your word", "island")
-  expect text_of(tab, ".helm [role=status]") == "ISLAND ends 128 m from the krill."
+  expect advice_line(tab) == "ISLAND ends 128 m from the krill."
   tab.press("enter")
-  expect text_of(tab, ".helm [role=status]") == "Swimming…"
+  expect advice_line(tab) == "Swimming…"
   enter(tab, "island")
-  expect text_of(tab, ".helm [role=status]") == "You've already used ISLAND in this dive."
+  expect advice_line(tab) == "You've already used ISLAND in this dive."
 }
 
 // How far a first word ends from the krill, worked out afresh from README.md's account of swimming.

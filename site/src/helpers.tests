@@ -59,28 +59,40 @@ pub fn open_phone(link: Str, width: Int, height: Int) -> BrowserTab {
   tab
 }
 
+// Every frame has to be painted, so a long test runs much faster in a small window.
+pub fn shrink_for_speed(tab: BrowserTab) { tab.resize(400, 700) }
+
 pub fn is_on_screen(box: BoundingBox, width: Int, height: Int) -> Bool {
   0.0 <= box.x <= F64(width) - box.width and 0.0 <= box.y <= F64(height) - box.height
 }
 
-pub fn enter(tab: BrowserTab, word: Str) {
-  tab.type("Your word", word)
-  tab.press("enter")
+// Types each word and presses Enter, without waiting for it to be swum.
+pub fn enter(tab: BrowserTab, words: Str) {
+  for word in words.words() {
+    tab.type("Your word", word)
+    tab.press("enter")
+  }
 }
 
-// Enters the words, and goes to the ribbon without waiting.
+// Enters the words that finish the dive, and goes to its ribbon without waiting.
 pub fn finish(tab: BrowserTab, words: Str) {
-  for word in words.words() { enter(tab, word) }
+  enter(tab, words)
   tab.click("Ribbon")
+  expect text_of(tab, "h1") == "A well-fed octopus"
 }
 
 // Enters the words, and waits until they've been swum.
 pub fn swim_words(tab: BrowserTab, words: Str) {
-  for word in words.words() { enter(tab, word) }
+  enter(tab, words)
   wait(200ms * (words.size + 2))
 }
 
 pub fn text_of(tab: BrowserTab, selector: Str) -> Text { tab.texts(css(selector)).join("") }
+
+pub fn poster_caption(tab: BrowserTab) -> Text { tab.name_of(css("#poster")) }
+
+// The line under the field.
+pub fn advice_line(tab: BrowserTab) -> Text { text_of(tab, ".helm [role=status]") }
 
 pub fn own_gauges(tab: BrowserTab) -> List<Text> { tab.texts(css("header dd")) }
 

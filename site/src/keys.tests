@@ -20,8 +20,7 @@ fn flaps_seen(tab: BrowserTab) -> Text {
 
 test "each letter flaps once, in order, even if a word is entered before the last is over" {
   tab = open_canyon()
-  enter(tab, "fin")
-  enter(tab, "water")
+  enter(tab, "fin water")
   expect flaps_seen(tab) == "Lf Ri Rn Lw La Lt Le Lr"
 }
 
@@ -75,8 +74,7 @@ test "a swim that the ribbon interrupts is seen afterward" {
 test "a swim waits at whichever flap the ribbon is opened, even between queued words" {
   set_time_limit(120s)
   tab = open_canyon()
-  enter(tab, "fin")
-  enter(tab, "up")
+  enter(tab, "fin up")
   for letter in "f i n u p".words() {
     expect becomes_true(600ms, () => keys(tab, " .flapping") == letter)
     tab.click("Ribbon")

@@ -2,7 +2,7 @@ import random
 import test_tabs { BrowserTab, css, in_row, wait }
 import ./helpers {
   best_dive, challenge_link, eighth_canyon_dive, enter, finish, mixed_dive, open_canyon, open_link,
-  own_gauges, rival_gauge, swim_words, text_of, whole_dive,
+  own_gauges, poster_caption, rival_gauge, shrink_for_speed, swim_words, text_of, whole_dive,
 }
 
 with test_tabs
@@ -112,7 +112,7 @@ test "a record from before the logbook has no dive until one equals it" {
   tab.click("Logbook")
   expect rows(tab) == [todays_row, "Canyon 7 9 words"]
   for button in ["Close", "Dive again"] { tab.click(button) }
-  for word in mixed_dive.0.words() { enter(tab, word) }
+  enter(tab, mixed_dive.0)
   tab.type("Keyboard layout", "Dvorak")
   finish(tab, mixed_dive.1)
   tab.click("Logbook")
@@ -122,7 +122,7 @@ test "a record from before the logbook has no dive until one equals it" {
 test "of two tabs that finish by turns, the better dive is kept, and an open logbook shows it" {
   set_time_limit(180s)
   (slow, fast, reader) = (open_canyon(), open_canyon(), open_link("/"))
-  for tab in [slow, fast, reader] { tab.resize(400, 700) }
+  for tab in [slow, fast, reader] { shrink_for_speed(tab) }
   reader.click("Logbook")
   for at, word in whole_dive.words().list() {
     enter(slow, word)
@@ -157,7 +157,7 @@ test "See ribbon shows the kept dive and shares it, and leaves the dive under wa
   for is_by_button in [true, false] {
     for button in ["Logbook", "See ribbon"] { tab.click(button) }
     expect tab.texts(css(".word")).join(" ") == whole_dive
-    expect tab.name_of(css("#poster")) == "Canyon 7 · 8 of 8 eaten · 13 words · 0 hints"
+    expect poster_caption(tab) == "Canyon 7 · 8 of 8 eaten · 13 words · 0 hints"
     expect tab.texts(css("dd")) == ["13", "0", "33", "34"]
     for key in ["a", "?", "enter"] { tab.press(key) }
     tab.click("Copy challenge link")
@@ -190,7 +190,7 @@ test "a kept dive's ribbon is hidden while the tab races it, even from another c
 
 fn open_with_two_records(address: Str) -> BrowserTab {
   tab = open_canyon()
-  tab.resize(400, 700)
+  shrink_for_speed(tab)
   finish(tab, whole_dive)
   tab.visit("/?canyon=8")
   finish(tab, eighth_canyon_dive)
@@ -201,7 +201,7 @@ fn open_with_two_records(address: Str) -> BrowserTab {
 fn see_ribbon(tab: BrowserTab, number: Int) {
   tab.click("Logbook")
   tab.click(in_row("Canyon {number}", "See ribbon"))
-  expect tab.name_of(css("#poster")).starts_with("Canyon {number} ")
+  expect poster_caption(tab).starts_with("Canyon {number} ")
 }
 
 test "Back to your dive takes one press from a second kept ribbon" {

@@ -1,13 +1,16 @@
 import clock { FakeClock }
 import test_tabs { BrowserTab, becomes_true, css, open_blank_tab, wait }
-import ./helpers { eighth_canyon_dive, enter, finish, open_link, text_of, whole_dive }
+import ./helpers {
+  eighth_canyon_dive, enter, finish, open_link, poster_caption, shrink_for_speed, text_of,
+  whole_dive,
+}
 
 // It's 23:50 on January 8, 2027, whose canyon is 8.
 with test_tabs, Clock = FakeClock { ms: 1_799_452_200_000 }
 
 fn open_page() -> BrowserTab {
   tab = open_link("/")
-  tab.resize(400, 700)
+  shrink_for_speed(tab)
   tab
 }
 
@@ -27,33 +30,32 @@ test "the day after a finished dive, a reload opens the new canyon, and the logb
   finish(tab, eighth_canyon_dive)
   tab.reload()
   pass_midnight(tab)
-  expect tab.name_of(css("#poster")) == finished_caption
+  expect poster_caption(tab) == finished_caption
   tab.reload()
   expect steering(tab) == ("Canyon 9", "0")
   tab.click("Logbook")
   expect tab.texts(css("tbody tr"))
     == ["Canyon 9 Today None yet", "Canyon 8 9 words Race See ribbon"]
   tab.click("Canyon 8")
-  expect tab.name_of(css("#poster")) == finished_caption
+  expect poster_caption(tab) == finished_caption
 }
 
 test "an unfinished dive goes on the next day, and its ribbon stays until the page is reloaded" {
   set_time_limit(180s)
   words = eighth_canyon_dive.words().list()
   tab = open_page()
-  for word in words[..3] { enter(tab, word) }
+  enter(tab, words[..3].join(" "))
   pass_midnight(tab)
   tab.reload()
   expect steering(tab) == ("Canyon 8", "3")
-  for word in words[3..] { enter(tab, word) }
+  enter(tab, words[3..].join(" "))
   expect becomes_true(30s, () => tab.is_visible(css("#poster")))
   for button in ["Logbook", "Close", "Logbook", "See ribbon", "Back to your dive"] {
     tab.click(button)
   }
 
   wait(10s)
-  expect text_of(tab, "h1") == "A well-fed octopus"
-    and tab.name_of(css("#poster")) == finished_caption
+  expect text_of(tab, "h1") == "A well-fed octopus" and poster_caption(tab) == finished_caption
   tab.reload()
   expect steering(tab) == ("Canyon 9", "0")
 }

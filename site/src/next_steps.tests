@@ -2,7 +2,7 @@ import json
 import test_tabs { BrowserTab, css, in_row, wait }
 import ./helpers {
   challenge_link, eighth_canyon_dive, finish, is_on_screen, open_canyon, open_link, open_phone,
-  rival_gauge, whole_dive,
+  rival_gauge, shrink_for_speed, whole_dive,
 }
 import ./hint
 import ./logbook { SavedDive }
@@ -85,7 +85,7 @@ test "either link is there in full, however long, in a notice that fits any wind
 test "the notice goes with its ribbon, however that's left" {
   set_time_limit(240s)
   tab = open_canyon()
-  tab.resize(400, 700)
+  shrink_for_speed(tab)
   finish(tab, whole_dive)
   tab.visit("/?canyon=8")
   finish(tab, eighth_canyon_dive)

@@ -1,7 +1,7 @@
 import test_tabs { BrowserTab, css }
 import ./helpers {
-  challenge_code, challenge_link, enter, open_canyon, open_link, rival_gauge, text_of, whole_dive,
-  best_dive, finish,
+  best_dive, challenge_code, challenge_link, enter, finish, open_canyon, open_link, rival_gauge,
+  shrink_for_speed, text_of, whole_dive,
 }
 
 with test_tabs
@@ -144,8 +144,7 @@ test "a challenge replaces a finished dive, or one with only a hint, without ask
   tab = open_canyon()
   tab.click("Hint")
   tab.visit(challenge_link(whole_dive))
-  for word in best_dive.words() { enter(tab, word) }
-  tab.click("Ribbon")
+  finish(tab, best_dive)
   expect tab.is_visible("Your best in canyon 7 is 8 words.")
   tab.visit(challenge_link(best_dive))
   expect standing(tab) == ("0", some("8"))
@@ -155,7 +154,7 @@ test "once a race is over, its link shows the result again, and Race starts the 
   set_time_limit(180s)
   (address, is_from_ribbon) = each(("/?canyon=7", false), ("/?canyon=8", true))
   tab = open_canyon()
-  tab.resize(400, 700)
+  shrink_for_speed(tab)
   finish(tab, whole_dive)
   for button in ["Logbook", "Race"] { tab.click(button) }
   finish(tab, whole_dive)

@@ -46,7 +46,7 @@ test "any upright phone from 320 by 553 has that room, with two lines of advice 
   has_words = each(false, true)
   tab = open_phone(challenge_link(best_dive, hints: 1000), 320, 553)
   if has_words {
-    for word in "hockey anthem able health auburn ago indigo hill".words() { enter(tab, word) }
+    enter(tab, "hockey anthem able health auburn ago indigo hill")
     tab.reload()
   }
 

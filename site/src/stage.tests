@@ -112,8 +112,7 @@ test "each letter of two queued words is seen to beat its own fin, in turn and i
   set_time_limit(120s)
   tab = open_still_canyon()
   tab.set_frame_rate(10)
-  enter(tab, "to")
-  enter(tab, "it")
+  enter(tab, "to it")
 
   // Halfway through each flap: the octopus's place and heading, the krill's place, and what shows
   // where the left and the right fin would be if they were down.

@@ -2,8 +2,8 @@ import test_tabs { BrowserTab, TestColor, becomes_true, css, wait }
 import ./band
 import ./camera { Camera }
 import ./helpers {
-  best_dive, challenge_link, dive_after, enter, finish, open_canyon, open_link, rival_gauge,
-  text_of, tint, whole_dive,
+  best_dive, challenge_link, dive_after, enter, finish, open_canyon, open_link, poster_caption,
+  rival_gauge, shrink_for_speed, text_of, tint, whole_dive,
 }
 import ./vector { Vector }
 
@@ -13,12 +13,12 @@ test "the last catch ends the dive, and its words and figures are listed" {
   set_time_limit(180s)
   tab = open_canyon()
   tab.resize(500, 700)
-  for word in whole_dive.words() { enter(tab, word) }
+  enter(tab, whole_dive)
   enter(tab, "moon")
   expect tab.is_visible("That's the last of the food.") and not tab.is_visible(css("#poster"))
   wait(16s)
   expect tab.texts(css("h1")) == ["A well-fed octopus"]
-  expect tab.name_of(css("#poster")) == "Canyon 7 · 8 of 8 eaten · 13 words · 0 hints"
+  expect poster_caption(tab) == "Canyon 7 · 8 of 8 eaten · 13 words · 0 hints"
   expect tab.texts(css(".word")).join(" ") == whole_dive
   expect tab.texts(css("li"))[..3]
     == ["hockey caught the krill", "anthem", "able caught the sea butterfly"]
@@ -36,8 +36,7 @@ test "the ribbon can be seen partway, and the dive then goes on" {
   tab.click("Hint")
   enter(tab, "water")
   tab.click("Hint")
-  enter(tab, "moon")
-  enter(tab, "sea")
+  enter(tab, "moon sea")
   tab.type("Your word", "isl")
   tab.click("Ribbon")
   expect tab.texts(css("dl div")) == ["Words 3", "Hints 2", "Left flaps 8", "Right flaps 4"]
@@ -48,8 +47,7 @@ test "the ribbon can be seen partway, and the dive then goes on" {
 test "the poster draws each letter in the color of its fin, and can be saved" {
   set_time_limit(120s)
   tab = open_canyon()
-  enter(tab, "hockey")
-  enter(tab, "anthem")
+  enter(tab, "hockey anthem")
   tab.click("Ribbon")
 
   dive = dive_after("hockey anthem")
@@ -80,7 +78,7 @@ fn colors_along(tab: BrowserTab, from: Vector, length: Int) -> List<TestColor> {
 test "the poster has a letter on each piece of the ribbon, and each word's colors in a margin" {
   set_time_limit(120s)
   tab = open_canyon()
-  for word in ["hockey", "anthem", "water"] { enter(tab, word) }
+  enter(tab, "hockey anthem water")
   tab.click("Ribbon")
 
   dive = dive_after("hockey anthem water")
@@ -120,7 +118,7 @@ fn listed(tab: BrowserTab, label: Str) -> Text {
 test "a race is lost by hints, drawn on equal scores, and won on the lower" {
   set_time_limit(240s)
   tab = open_link(challenge_link(whole_dive))
-  tab.resize(400, 700)
+  shrink_for_speed(tab)
   for word in best_dive.words() {
     tab.click("Hint")
     expect tab.value("Your word") == word
@@ -135,7 +133,7 @@ test "a race is lost by hints, drawn on equal scores, and won on the lower" {
   expect text_of(tab, ".outcome h2") == "It's a draw, 13 to 13"
 
   tab.click("Dive again")
-  for word in best_dive.words() { enter(tab, word) }
+  enter(tab, best_dive)
   expect becomes_true(20s, () => rival_gauge(tab)[2] == "5 of 8")
   wait(2s)
   expect text_of(tab, ".outcome h2") == "You win, 8 to 13"
@@ -153,8 +151,7 @@ test "the rival's hints count against it, and the dive that's kept is the player
   tab = open_link(challenge_link(best_dive, hints: 8))
   finish(tab, whole_dive)
   tab.reload()
-  expect tab.name_of(css("#poster"))
-    == "Canyon 7 · 8 of 8 eaten · 13 words · 0 hints · You win, 13 to 16"
+  expect poster_caption(tab) == "Canyon 7 · 8 of 8 eaten · 13 words · 0 hints · You win, 13 to 16"
   expect tab.is_visible("Your best in canyon 7 is 13 words.")
   tab.resize(321, 640)
   expect not tab.overflows_horizontally(css("html, .summary, section"))
@@ -196,7 +193,8 @@ test "an unfinished dive's picture is the same with a rival as without one" {
   set_time_limit(120s)
   pictures = ["/?canyon=7", challenge_link(whole_dive)].map(link => {
     tab = open_link(link)
-    finish(tab, "island water")
+    enter(tab, "island water")
+    tab.click("Ribbon")
     expect tab.texts(css("h2")) == [] and tab.texts(css(".word")) == ["island", "water"]
     colors_along(tab, Vector(550.0, 640.0), 300)
   })

@@ -1,12 +1,10 @@
 import test_tabs { BrowserTab, becomes_true, css, wait }
 import ./helpers {
-  best_dive, challenge_link, enter, finish, open_canyon, open_link, own_gauges, rival_gauge,
-  swim_words, text_of, whole_dive,
+  advice_line, best_dive, challenge_link, enter, finish, open_canyon, open_link, own_gauges,
+  poster_caption, rival_gauge, shrink_for_speed, swim_words, text_of, whole_dive,
 }
 
 with test_tabs
-
-fn advice(tab: BrowserTab) -> Text { text_of(tab, ".helm [role=status]") }
 
 test "a word that's taken back replaces what was typed, and can be mended" {
   set_time_limit(120s)
@@ -16,9 +14,10 @@ test "a word that's taken back replaces what was typed, and can be mended" {
   tab.type("Your word", "xy")
   tab.click("Take back")
   expect own_gauges(tab) == ["230 m", "1", "1 of 8"] and tab.value("Your word") == "ant"
-  expect advice(tab) == "ANT ends 354 m from the sea butterfly." and tab.is_focused("Your word")
+  expect advice_line(tab) == "ANT ends 354 m from the sea butterfly."
+    and tab.is_focused("Your word")
   for key in ["h", "e", "m"] { tab.press(key) }
-  expect advice(tab) == "ANTHEM ends 213 m from the sea butterfly."
+  expect advice_line(tab) == "ANTHEM ends 213 m from the sea butterfly."
   tab.press("space")
   wait(2s)
   expect own_gauges(tab) == ["467 m", "2", "1 of 8"]
@@ -31,13 +30,13 @@ test "words can be taken back after a reload, and aren't in the ribbon, the reco
   tab.click("Take back")
   tab.reload()
   expect own_gauges(tab) == ["76 m", "2", "0 of 8"]
-  expect advice(tab).starts_with("The krill is 512 m ")
+  expect advice_line(tab).starts_with("The krill is 512 m ")
   for _ in 0..2 { tab.click("Take back") }
   expect tab.is_disabled("Take back") and tab.value("Your word") == "water"
   tab.press("escape")
   finish(tab, whole_dive)
   expect tab.is_visible("Your best in canyon 7 is 13 words.")
-  expect tab.name_of(css("#poster")) == "Canyon 7 · 8 of 8 eaten · 13 words · 0 hints"
+  expect poster_caption(tab) == "Canyon 7 · 8 of 8 eaten · 13 words · 0 hints"
   expect tab.texts(css(".word")).join(" ") == whole_dive
   tab.click("Copy challenge link")
   expect tab.copied()?.ends_with(challenge_link(whole_dive)) == true
@@ -59,8 +58,7 @@ fn flaps_seen(tab: BrowserTab) -> Text {
 test "a word that's waiting makes no flap, and the one before it makes all of its own" {
   set_time_limit(120s)
   tab = open_canyon()
-  enter(tab, "illustrating")
-  enter(tab, "intelligent")
+  enter(tab, "illustrating intelligent")
   tab.click("Take back")
   expect flaps_seen(tab) == "illustrating"
   expect own_gauges(tab) == ["306 m", "1", "1 of 8"] and tab.value("Your word") == "intelligent"
@@ -85,8 +83,8 @@ test "frame by frame, a race goes on as if a waiting word that's taken back had 
   set_time_limit(120s)
   tabs = [open_link(challenge_link(best_dive)), open_link(challenge_link(best_dive))]
   for tab in tabs {
-    tab.resize(400, 700)
-    for word in ["hockey", "to"] { enter(tab, word) }
+    shrink_for_speed(tab)
+    enter(tab, "hockey to")
   }
 
   enter(tabs[0], "able")
@@ -107,7 +105,7 @@ test "a word that's taken back is previewed and swum on the layout that's chosen
   tab.type("Keyboard layout", "Dvorak")
   tab.click("Take back")
   expect own_gauges(tab) == ["467 m", "2", "1 of 8"] and tab.value("Keyboard layout") == "dvorak"
-  expect advice(tab) == "ABLE ends 107 m from the sea butterfly."
+  expect advice_line(tab) == "ABLE ends 107 m from the sea butterfly."
   tab.press("enter")
   wait(2s)
   expect own_gauges(tab) == ["581 m", "3", "1 of 8"]
@@ -116,7 +114,7 @@ test "a word that's taken back is previewed and swum on the layout that's chosen
 test "the ghost goes back with each word, unless it was already resting" {
   set_time_limit(180s)
   tab = open_link(challenge_link(best_dive))
-  tab.resize(400, 700)
+  shrink_for_speed(tab)
   swim_words(tab, "hockey anthem able health auburn ago indigo hill abbeys")
   expect becomes_true(20s, () => rival_gauge(tab) == ["8", "2,508 m", "8 of 8"])
   tab.click("Take back")
@@ -139,19 +137,19 @@ test "Ctrl+Z brings back a morsel that was caught, and with no words it changes 
   for _ in 0..2 {
     tab.press("ctrl+z")
     expect own_gauges(tab) == ["0 m", "0", "0 of 8"] and tab.is_disabled("Take back")
-    expect advice(tab) == "HOCKEY catches the krill!"
+    expect advice_line(tab) == "HOCKEY catches the krill!"
   }
 
   for key in ["s", "ctrl+z"] { tab.press(key) }
   expect tab.value("Your word") == "hockeys"
   tab.press("escape")
-  expect advice(tab).starts_with("The krill is 336 m away.")
+  expect advice_line(tab).starts_with("The krill is 336 m away.")
 }
 
 test "Ctrl+Z and Cmd+Z take back one word wherever the focus is, and other chords take none" {
   set_time_limit(120s)
   tab = open_canyon()
-  for word in "to it of an up we do me".words() { enter(tab, word) }
+  enter(tab, "to it of an up we do me")
   for chord in ["z", "ctrl+shift+z", "ctrl+alt+z", "alt+z", "ctrl+y"] { tab.press(chord) }
   expect text_of(tab, "#words") == "8"
 
@@ -191,8 +189,8 @@ test "Ctrl+Z takes nothing back from behind the ribbon, the logbook or a questio
 test "the word that makes the eighth catch stays, while it's being swum and on the ribbon" {
   set_time_limit(180s)
   tab = open_canyon()
-  tab.resize(400, 700)
-  for word in whole_dive.words() { enter(tab, word) }
+  shrink_for_speed(tab)
+  enter(tab, whole_dive)
   expect tab.is_disabled("Take back")
   wait(200ms * 63)
   expect text_of(tab, ".flapping") is "h" | "i" | "d"
@@ -200,7 +198,7 @@ test "the word that makes the eighth catch stays, while it's being swum and on t
   expect tab.is_disabled("Take back") and tab.value("Your word") == ""
   wait(3s)
   tab.press("ctrl+z")
-  expect tab.name_of(css("#poster")) == "Canyon 7 · 8 of 8 eaten · 13 words · 0 hints"
+  expect poster_caption(tab) == "Canyon 7 · 8 of 8 eaten · 13 words · 0 hints"
 }
 
 fn hints_counted(tab: BrowserTab) -> Text {
@@ -225,7 +223,7 @@ test "a hint still counts once its word is taken back, and one from a new place 
 
   tab.click("Take back")
   finish(tab, best_dive)
-  expect tab.name_of(css("#poster")) == "Canyon 7 · 8 of 8 eaten · 8 words · 2 hints"
+  expect poster_caption(tab) == "Canyon 7 · 8 of 8 eaten · 8 words · 2 hints"
   expect tab.is_visible("Finish canyon 7 with no hints to set a record.")
   tab.click("Dive again")
   finish(tab, best_dive)
@@ -235,7 +233,7 @@ test "a hint still counts once its word is taken back, and one from a new place 
 test "a dive that took more hints than it ends with words still makes a challenge that opens" {
   set_time_limit(180s)
   tab = open_canyon()
-  tab.resize(400, 700)
+  shrink_for_speed(tab)
   for word in "to it of an up we do me be".words() {
     tab.click("Hint")
     enter(tab, word)
@@ -245,7 +243,7 @@ test "a dive that took more hints than it ends with words still makes a challeng
   expect hints_counted(tab) == "9"
   tab.click("Take back")
   finish(tab, best_dive)
-  expect tab.name_of(css("#poster")) == "Canyon 7 · 8 of 8 eaten · 8 words · 9 hints"
+  expect poster_caption(tab) == "Canyon 7 · 8 of 8 eaten · 8 words · 9 hints"
   tab.click("Copy challenge link")
   link = challenge_link(best_dive, hints: 9)
   expect tab.copied()?.ends_with(link) == true
@@ -255,7 +253,7 @@ test "a dive that took more hints than it ends with words still makes a challeng
 test "hints that outnumber the words still lose a race, and count against whoever races the link" {
   set_time_limit(240s)
   tab = open_link(challenge_link(whole_dive, hints: 4))
-  tab.resize(400, 700)
+  shrink_for_speed(tab)
   for word in "an at to it in is on no so we he me".words() {
     tab.click("Hint")
     enter(tab, word)
@@ -274,7 +272,7 @@ test "hints that outnumber the words still lose a race, and count against whoeve
   link = challenge_link(best_dive, hints: 12)
   expect tab.copied()?.ends_with(link) == true
   friend = open_link(link, browser: "friend")
-  friend.resize(400, 700)
+  shrink_for_speed(friend)
   expect rival_gauge(friend)[0] == "20"
   finish(friend, whole_dive)
   expect text_of(friend, ".outcome h2") == "You win, 13 to 20"
