@@ -1,6 +1,9 @@
 import random
 import test_tabs { css, open_blank_tab, wait }
-import ./helpers { enter, finish, open_canyon, poster_caption, text_of, whole_dive }
+import ./helpers {
+  Standing, enter, finish, open_canyon, own_gauges, poster_caption, rival_gauge, standing, text_of,
+  whole_dive,
+}
 
 with test_tabs
 
@@ -19,14 +22,14 @@ test "a reload keeps the dive, its hints and the layout, and a link to another c
   enter(tab, "to")
   tab.click("Hint")
   tab.reload()
-  expect tab.texts(css("dd")) == ["380 m", "2", "0 of 8"]
+  expect own_gauges(tab) == ["380 m", "2", "0 of 8"] and rival_gauge(tab) == []
   expect tab.value("Keyboard layout") == "dvorak"
   enter(tab, "island")
   tab.click("Ribbon")
   expect poster_caption(tab) == "Canyon 7 · 0 of 8 eaten · 2 words · 1 hint"
 
   tab.visit("/?canyon=8")
-  expect text_of(tab, "hgroup p") == "Canyon 8" and text_of(tab, "#words") == "0"
+  expect standing(tab) == Standing { canyon: 8, words: 0 }
 }
 
 test "leaving a dive partway has to be confirmed, and then frees its words" {
@@ -39,7 +42,8 @@ test "leaving a dive partway has to be confirmed, and then frees its words" {
   expect tab.texts(css(".word")) == ["hockey"]
   tab.click("Dive again")
   tab.click("Leave")
-  expect tab.texts(css("dd")) == ["0 m", "0", "0 of 8"] and tab.is_focused("Your word")
+  expect own_gauges(tab) == ["0 m", "0", "0 of 8"] and rival_gauge(tab) == []
+  expect tab.is_focused("Your word")
   enter(tab, "hockey")
   tab.click("Ribbon")
   expect poster_caption(tab) == "Canyon 7 · 1 of 8 eaten · 1 word · 0 hints"
@@ -144,5 +148,5 @@ test "a tab that has only its latest dive, from yesterday's canyon, goes on with
   tab = open_blank_tab()
   tab.store(:session, "dive", `{"canyon": 59, "words": [{"word": "moon", "layout": "qwerty"}]}`)
   tab.visit(each("/", "/?canyon=59"))
-  expect text_of(tab, "hgroup p") == "Canyon 59" and text_of(tab, "#words") == "1"
+  expect standing(tab) == Standing { canyon: 59, words: 1 }
 }

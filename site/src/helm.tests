@@ -1,5 +1,5 @@
-import test_tabs { css }
-import ./helpers { advice_line, enter, open_canyon }
+import test_tabs
+import ./helpers { advice_line, enter, open_canyon, own_gauges, rival_gauge }
 import ./keyboard { Layout }
 import ./model { Model }
 import ./vocabulary
@@ -75,5 +75,6 @@ test "the hint is still the nearest after turns, drifts, bounces, catches and a 
   expect plain.has_bounced(:left_wall) or plain.has_bounced(:right_wall)
   expect plain.eaten > 0
   tab.reload()
-  expect tab.texts(css("dd")) == ["{plain.octopus().y.with_commas()} m", "7", "{plain.eaten} of 8"]
+  expect own_gauges(tab) == ["{plain.octopus().y.with_commas()} m", "7", "{plain.eaten} of 8"]
+  expect rival_gauge(tab) == []
 }

@@ -94,9 +94,39 @@ pub fn poster_caption(tab: BrowserTab) -> Text { tab.name_of(css("#poster")) }
 // The line under the field.
 pub fn advice_line(tab: BrowserTab) -> Text { text_of(tab, ".helm [role=status]") }
 
+// The player's depth, words and food, as in ["56 m", "1", "0 of 8"].
 pub fn own_gauges(tab: BrowserTab) -> List<Text> { tab.texts(css("header dd")) }
 
+// The rival's score, depth and food, or nothing if there's no race.
 pub fn rival_gauge(tab: BrowserTab) -> List<Text> { tab.texts(css(".rival dd")) }
+
+// Which dive is being steered.
+pub data Standing { canyon: Int, words: Int, rival_score: Int? = none }
+
+pub fn standing(tab: BrowserTab) -> Standing {
+  Standing {
+    canyon: number_in(text_of(tab, "hgroup p").strip_prefix("Canyon ") else panic("no canyon")),
+    words: number_in(own_gauges(tab)[1]),
+    rival_score: rival_gauge(tab).first().map(score => number_in(score)),
+  }
+}
+
+fn number_in(text: Str) -> Int { text.to_int() else panic("not a number") }
+
+// Watches each frame for a while, and lists the keys that light up and their sides, as in
+// "Lf Ri Rn". A doubled letter is listed twice, since the depth tells its flaps apart.
+pub fn flaps_seen(tab: BrowserTab, watch: Duration = 2400ms) -> Text {
+  var seen = List<(Text, Text)>()
+  for _ in 0..watch.ms() / 100 {
+    left = tab.texts(css(".half.fin-left .flapping")).map(letter => "L{letter}")
+    right = tab.texts(css(".half.fin-right .flapping")).map(letter => "R{letter}")
+    now = ((left + right).join(""), text_of(tab, "#depth"))
+    if not now.0.is_empty() and seen.last() != now { seen.push(now) }
+    wait(100ms)
+  }
+
+  seen.map(((key, _)) => key).join(" ")
+}
 
 // Which of the page's colors a pixel has.
 pub fn tint(color: TestColor) -> Text {

@@ -1,22 +1,9 @@
 import test_tabs { BrowserTab, becomes_true, css, wait }
-import ./helpers { enter, open_canyon, text_of }
+import ./helpers { enter, flaps_seen, open_canyon, text_of }
 
 with test_tabs
 
 fn keys(tab: BrowserTab, selector: Str) -> Text { text_of(tab, ".half{selector}") }
-
-// Watches each frame of a swim, and lists the keys that light up, as in "Lf Ri Rn".
-fn flaps_seen(tab: BrowserTab) -> Text {
-  var seen = List<Text>()
-  for _ in 0..24 {
-    (left, right) = (keys(tab, ".fin-left .flapping"), keys(tab, ".fin-right .flapping"))
-    lit = if left.is_empty() { "R{right}" } else { "L{left}{right}" }
-    if lit != "R" and seen.last() != lit { seen.push(lit) }
-    wait(100ms)
-  }
-
-  seen.join(" ")
-}
 
 test "each letter flaps once, in order, even if a word is entered before the last is over" {
   tab = open_canyon()

@@ -1,8 +1,9 @@
 import random
 import test_tabs { BrowserTab, css, in_row, wait }
 import ./helpers {
-  best_dive, challenge_link, eighth_canyon_dive, enter, finish, mixed_dive, open_canyon, open_link,
-  own_gauges, poster_caption, rival_gauge, shrink_for_speed, swim_words, text_of, whole_dive,
+  Standing, best_dive, challenge_link, eighth_canyon_dive, enter, finish, mixed_dive, open_canyon,
+  open_link, own_gauges, poster_caption, rival_gauge, shrink_for_speed, standing, swim_words,
+  text_of, whole_dive,
 }
 
 with test_tabs
@@ -66,7 +67,7 @@ test "Race leaves the dive in another canyon alone, and beating the rival doesn'
   tab.click("Race")
   expect rival_gauge(tab)[0] == "8"
   tab.visit("/?canyon=8")
-  expect text_of(tab, "#words") == "1" and rival_gauge(tab) == []
+  expect standing(tab) == Standing { canyon: 8, words: 1 }
 }
 
 test "Race asks about the dive in its own canyon, unless that's the same race" {
@@ -76,15 +77,15 @@ test "Race asks about the dive in its own canyon, unless that's the same race" {
   enter(tab, "water")
   tab.visit("/?canyon=8")
   for button in ["Logbook", "Race", "Keep my dive", "Canyon 7"] { tab.click(button) }
-  expect text_of(tab, "#words") == "1" and rival_gauge(tab) == []
+  expect standing(tab) == Standing { canyon: 7, words: 1 }
   for button in ["Logbook", "Race", "Start the race"] { tab.click(button) }
   expect text_of(tab, "#words") == "0"
 
   for key in ["t", "o", "enter"] { tab.press(key) }
   for button in ["Ribbon", "Logbook", "Race"] { tab.click(button) }
-  expect text_of(tab, "#words") == "1" and rival_gauge(tab)[0] == "13"
+  expect standing(tab) == Standing { canyon: 7, words: 1, rival_score: 13 }
   for button in ["Logbook", "Canyon 60", "Logbook", "Race"] { tab.click(button) }
-  expect text_of(tab, "#words") == "1" and rival_gauge(tab)[0] == "13"
+  expect standing(tab) == Standing { canyon: 7, words: 1, rival_score: 13 }
 }
 
 test "a row opens its canyon as its link would, with any race or finished ribbon" {
@@ -94,8 +95,7 @@ test "a row opens its canyon as its link would, with any race or finished ribbon
   tab.visit(challenge_link(best_dive))
   finish(tab, whole_dive)
   for button in ["Logbook", "Canyon 60"] { tab.click(button) }
-  expect tab.address() == "/?canyon=60" and text_of(tab, "hgroup p") == "Canyon 60"
-  expect text_of(tab, "#words") == "1" and rival_gauge(tab) == []
+  expect tab.address() == "/?canyon=60" and standing(tab) == Standing { canyon: 60, words: 1 }
   for key in ["t", "o", "enter"] { tab.press(key) }
   for button in ["Ribbon", "Logbook", "Canyon 60"] { tab.click(button) }
   expect text_of(tab, "#words") == "2"

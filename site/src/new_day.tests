@@ -1,8 +1,8 @@
 import clock { FakeClock }
 import test_tabs { BrowserTab, becomes_true, css, open_blank_tab, wait }
 import ./helpers {
-  eighth_canyon_dive, enter, finish, open_link, poster_caption, shrink_for_speed, text_of,
-  whole_dive,
+  Standing, eighth_canyon_dive, enter, finish, open_link, poster_caption, shrink_for_speed,
+  standing, text_of, whole_dive,
 }
 
 // It's 23:50 on January 8, 2027, whose canyon is 8.
@@ -20,8 +20,6 @@ fn pass_midnight(tab: BrowserTab) {
   tab.show()
 }
 
-fn steering(tab: BrowserTab) -> (Text, Text) { (text_of(tab, "hgroup p"), text_of(tab, "#words")) }
-
 const finished_caption = "Canyon 8 · 8 of 8 eaten · 9 words · 0 hints"
 
 test "the day after a finished dive, a reload opens the new canyon, and the logbook has the old" {
@@ -32,7 +30,7 @@ test "the day after a finished dive, a reload opens the new canyon, and the logb
   pass_midnight(tab)
   expect poster_caption(tab) == finished_caption
   tab.reload()
-  expect steering(tab) == ("Canyon 9", "0")
+  expect standing(tab) == Standing { canyon: 9, words: 0 }
   tab.click("Logbook")
   expect tab.texts(css("tbody tr"))
     == ["Canyon 9 Today None yet", "Canyon 8 9 words Race See ribbon"]
@@ -47,7 +45,7 @@ test "an unfinished dive goes on the next day, and its ribbon stays until the pa
   enter(tab, words[..3].join(" "))
   pass_midnight(tab)
   tab.reload()
-  expect steering(tab) == ("Canyon 8", "3")
+  expect standing(tab) == Standing { canyon: 8, words: 3 }
   enter(tab, words[3..].join(" "))
   expect becomes_true(30s, () => tab.is_visible(css("#poster")))
   for button in ["Logbook", "Close", "Logbook", "See ribbon", "Back to your dive"] {
@@ -57,7 +55,7 @@ test "an unfinished dive goes on the next day, and its ribbon stays until the pa
   wait(10s)
   expect text_of(tab, "h1") == "A well-fed octopus" and poster_caption(tab) == finished_caption
   tab.reload()
-  expect steering(tab) == ("Canyon 9", "0")
+  expect standing(tab) == Standing { canyon: 9, words: 0 }
 }
 
 test "a new canyon with no words in it doesn't take the place of the day's" {
@@ -65,9 +63,9 @@ test "a new canyon with no words in it doesn't take the place of the day's" {
   tab = open_page()
   enter(tab, "water")
   for button in ["Ribbon", "New canyon", "Leave"] { tab.click(button) }
-  expect steering(tab).0 != "Canyon 8"
+  expect standing(tab).canyon != 8
   tab.visit("/")
-  expect steering(tab) == ("Canyon 8", "0")
+  expect standing(tab) == Standing { canyon: 8, words: 0 }
 }
 
 test "a finished dive that's saved only as a tab's latest stays at its link" {
@@ -77,7 +75,7 @@ test "a finished dive that's saved only as a tab's latest stays at its link" {
   tab.set_frame_rate(5)
   tab.store(:session, "dive", "\{\"canyon\": 7, \"words\": [{words.join(", ")}]}")
   tab.visit(each("/", "/?canyon=8"))
-  expect steering(tab) == ("Canyon 8", "0")
+  expect standing(tab) == Standing { canyon: 8, words: 0 }
   enter(tab, "water")
   tab.visit("/?canyon=7")
   expect tab.texts(css(".word")).join(" ") == whole_dive

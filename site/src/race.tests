@@ -1,15 +1,12 @@
 import test_tabs { BrowserTab, css }
 import ./helpers {
-  best_dive, challenge_code, challenge_link, enter, finish, open_canyon, open_link, rival_gauge,
-  shrink_for_speed, text_of, whole_dive,
+  Standing, best_dive, challenge_code, challenge_link, enter, finish, open_canyon, open_link,
+  shrink_for_speed, standing, text_of, whole_dive,
 }
 
 with test_tabs
 
 const unreadable = "This challenge can't be read."
-
-// The player's count of words, and the rival's score if there's a rival.
-fn standing(tab: BrowserTab) -> (Text, Text?) { (text_of(tab, "#words"), rival_gauge(tab).first()) }
 
 fn is_asked(tab: BrowserTab) -> Bool { tab.is_visible("Leave your dive to race?") }
 
@@ -39,16 +36,17 @@ test "only a finished dive's ribbon offers a challenge, which opens a race in an
   expect tab.copied()?.ends_with(link) == true
 
   friend = open_link(link, browser: "friend")
-  expect standing(friend) == ("0", some("14")) and not is_asked(friend)
+  expect standing(friend) == Standing { canyon: 7, words: 0, rival_score: 14 }
+    and not is_asked(friend)
   expect friend.address() == "/?canyon=7" and friend.is_focused("Your word")
 }
 
 test "a challenge with the most hints that can be counted opens, and lasts through a reload" {
   set_time_limit(120s)
   tab = open_link(challenge_link(best_dive, hints: 1 << 56))
-  expect standing(tab) == ("0", some("72057594037927944"))
+  expect standing(tab) == Standing { canyon: 7, words: 0, rival_score: 72_057_594_037_927_944 }
   tab.reload()
-  expect standing(tab) == ("0", some("72057594037927944"))
+  expect standing(tab) == Standing { canyon: 7, words: 0, rival_score: 72_057_594_037_927_944 }
 }
 
 test "a challenge that can't be read is said to be so, and changes nothing" {
@@ -69,7 +67,8 @@ test "a challenge that can't be read is said to be so, and changes nothing" {
     enter(tab, "water")
     expect not tab.is_visible(unreadable)
     follow(tab, link, is_pasted)
-    expect tab.is_visible(unreadable) and not is_asked(tab) and standing(tab) == ("1", none)
+    expect tab.is_visible(unreadable) and not is_asked(tab)
+    expect standing(tab) == Standing { canyon: 7, words: 1 }
     tab.close()
   }
 }
@@ -81,18 +80,18 @@ test "a challenge asks before it replaces a dive, and Stop racing keeps the new 
   enter(tab, "water")
   follow(tab, challenge_link(whole_dive), is_pasted)
   tab.click("Keep my dive")
-  expect standing(tab) == ("1", none)
+  expect standing(tab) == Standing { canyon: 7, words: 1 }
   tab.reload()
-  expect standing(tab) == ("1", none) and not is_asked(tab)
+  expect standing(tab) == Standing { canyon: 7, words: 1 } and not is_asked(tab)
 
   follow(tab, challenge_link(whole_dive), is_pasted)
   tab.click("Start the race")
-  expect standing(tab) == ("0", some("13"))
+  expect standing(tab) == Standing { canyon: 7, words: 0, rival_score: 13 }
   enter(tab, "moon")
   tab.click("Stop racing")
-  expect standing(tab) == ("1", none) and tab.is_focused("Your word")
+  expect standing(tab) == Standing { canyon: 7, words: 1 } and tab.is_focused("Your word")
   tab.reload()
-  expect standing(tab) == ("1", none) and not is_asked(tab)
+  expect standing(tab) == Standing { canyon: 7, words: 1 } and not is_asked(tab)
   tab.click("Ribbon")
   expect tab.texts(css(".word")) == ["moon"]
 }
@@ -104,7 +103,8 @@ test "the question keeps the keys from the game, and Escape declines it" {
   tab.visit(challenge_link(whole_dive))
   expect is_asked(tab)
   for key in ["a", "?", "escape"] { tab.press(key) }
-  expect not is_asked(tab) and standing(tab) == ("1", none) and tab.value("Your word") == ""
+  expect not is_asked(tab) and standing(tab) == Standing { canyon: 7, words: 1 }
+  expect tab.value("Your word") == ""
   tab.press("a")
   expect tab.value("Your word") == "a"
 }
@@ -115,7 +115,7 @@ test "Back declines the question too, and gives the keys back" {
   enter(tab, "water")
   tab.visit(challenge_link(whole_dive))
   tab.back()
-  expect not is_asked(tab) and standing(tab) == ("1", none)
+  expect not is_asked(tab) and standing(tab) == Standing { canyon: 7, words: 1 }
   tab.press_in("Mute", "a")
   expect tab.value("Your word") == "a"
 }
@@ -125,18 +125,18 @@ test "a race goes on through a reload, another canyon, its own link and one that
   tab = open_link(challenge_link(whole_dive))
   enter(tab, "water")
   tab.reload()
-  expect standing(tab) == ("1", some("13"))
+  expect standing(tab) == Standing { canyon: 7, words: 1, rival_score: 13 }
   tab.visit("/?canyon=8")
-  expect standing(tab) == ("0", none)
+  expect standing(tab) == Standing { canyon: 8, words: 0 }
   for link in ["/?canyon=7", challenge_link(whole_dive), challenge_link("moon")] {
     tab.visit(link)
-    expect standing(tab) == ("1", some("13")) and not is_asked(tab)
+    expect standing(tab) == Standing { canyon: 7, words: 1, rival_score: 13 } and not is_asked(tab)
   }
 
   // The same words with a hint are another rival.
   tab.visit(challenge_link(whole_dive, hints: 1))
   tab.click("Keep my dive")
-  expect standing(tab) == ("1", some("13"))
+  expect standing(tab) == Standing { canyon: 7, words: 1, rival_score: 13 }
 }
 
 test "a challenge replaces a finished dive, or one with only a hint, without asking" {
@@ -147,7 +147,7 @@ test "a challenge replaces a finished dive, or one with only a hint, without ask
   finish(tab, best_dive)
   expect tab.is_visible("Your best in canyon 7 is 8 words.")
   tab.visit(challenge_link(best_dive))
-  expect standing(tab) == ("0", some("8"))
+  expect standing(tab) == Standing { canyon: 7, words: 0, rival_score: 8 }
 }
 
 test "once a race is over, its link shows the result again, and Race starts the rematch" {
@@ -167,7 +167,8 @@ test "once a race is over, its link shows the result again, and Race starts the 
   tab.click("Logbook")
   if is_from_ribbon { tab.click("See ribbon") }
   tab.click("Race")
-  expect standing(tab) == ("0", some("13")) and not is_asked(tab) and tab.address() == "/?canyon=7"
+  expect standing(tab) == Standing { canyon: 7, words: 0, rival_score: 13 }
+  expect not is_asked(tab) and tab.address() == "/?canyon=7"
 }
 
 test "Dive again keeps the rival, and New canyon drops it" {
@@ -175,12 +176,12 @@ test "Dive again keeps the rival, and New canyon drops it" {
   tab = open_link(challenge_link(whole_dive))
   enter(tab, "water")
   for button in ["Ribbon", "Dive again", "Leave"] { tab.click(button) }
-  expect standing(tab) == ("0", some("13"))
+  expect standing(tab) == Standing { canyon: 7, words: 0, rival_score: 13 }
   enter(tab, "water")
   for button in ["Ribbon", "New canyon", "Leave"] { tab.click(button) }
-  expect standing(tab) == ("0", none)
+  expect standing(tab) is Standing { words: 0, rival_score: none, .. }
   tab.visit("/?canyon=7")
-  expect standing(tab) == ("0", none)
+  expect standing(tab) == Standing { canyon: 7, words: 0 }
 }
 
 test "Back from a new canyon, to where a challenge was pasted, shows the address's canyon" {

@@ -1,7 +1,7 @@
 import test_tabs { BrowserTab, becomes_true, css, wait }
 import ./helpers {
-  advice_line, best_dive, challenge_link, enter, finish, open_canyon, open_link, own_gauges,
-  poster_caption, rival_gauge, shrink_for_speed, swim_words, text_of, whole_dive,
+  advice_line, best_dive, challenge_link, enter, finish, flaps_seen, open_canyon, open_link,
+  own_gauges, poster_caption, rival_gauge, shrink_for_speed, swim_words, text_of, whole_dive,
 }
 
 with test_tabs
@@ -42,25 +42,12 @@ test "words can be taken back after a reload, and aren't in the ribbon, the reco
   expect tab.copied()?.ends_with(challenge_link(whole_dive)) == true
 }
 
-// Watches each frame, and lists the keys that light up. A doubled letter is listed twice, since the
-// depth tells its flaps apart.
-fn flaps_seen(tab: BrowserTab) -> Text {
-  var seen = List<(Text, Text)>()
-  for _ in 0..60 {
-    now = (text_of(tab, ".flapping"), text_of(tab, "#depth"))
-    if seen.last() != now { seen.push(now) }
-    wait(100ms)
-  }
-
-  seen.map(((letter, _)) => letter).join("")
-}
-
 test "a word that's waiting makes no flap, and the one before it makes all of its own" {
   set_time_limit(120s)
   tab = open_canyon()
   enter(tab, "illustrating intelligent")
   tab.click("Take back")
-  expect flaps_seen(tab) == "illustrating"
+  expect flaps_seen(tab, watch: 6s) == "Ri Rl Rl Ru Ls Lt Lr La Lt Ri Rn Lg"
   expect own_gauges(tab) == ["306 m", "1", "1 of 8"] and tab.value("Your word") == "intelligent"
 }
 
@@ -74,9 +61,9 @@ test "a word that's being swum stops at once, and so does the ghost's" {
   tab.click("Take back")
   expect own_gauges(tab) == ["230 m", "1", "1 of 8"]
     and rival_gauge(tab) == ["8", "306 m", "1 of 8"]
-  expect flaps_seen(tab) == ""
+  expect flaps_seen(tab, watch: 6s) == ""
   tab.press("enter")
-  expect flaps_seen(tab) == "anthem"
+  expect flaps_seen(tab, watch: 6s) == "La Rn Lt Rh Le Rm"
 }
 
 test "frame by frame, a race goes on as if a waiting word that's taken back had never been entered" {
