@@ -15,7 +15,7 @@ test "with no canyon in the address, or one that doesn't exist, the day's canyon
   }
 }
 
-test "a reload keeps the dive, its hints and the layout, and a link to another canyon doesn't" {
+test "a reload keeps the dive, its hints and the layout, and another canyon has a dive of its own" {
   tab = open_canyon()
   enter(tab, "island")
   tab.type("Keyboard layout", "Dvorak")
