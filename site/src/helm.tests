@@ -1,5 +1,7 @@
 import test_tabs
-import ./helpers { advice_line, enter, open_canyon, own_gauges, rival_gauge }
+import ./helpers {
+  advice_line, dive_after, enter, open_canyon, own_gauges, rival_gauge, swim_words,
+}
 import ./keyboard { Layout }
 import ./model { Model }
 import ./vocabulary
@@ -16,6 +18,18 @@ test "the page says what a word would do, and why one is refused" {
   expect advice_line(tab) == "Swimming…"
   enter(tab, "island")
   expect advice_line(tab) == "You've already used ISLAND in this dive."
+}
+
+test "a flap that slides along a wall is previewed and swum at its full length" {
+  set_time_limit(120s)
+  flaps = dive_after("difficulties").strokes[0].flaps
+  expect flaps[10].letter == 'e' and flaps[9].pose.at.distance(flaps[10].pose.at).round() == 83.0
+
+  tab = open_canyon()
+  tab.type("Your word", "difficulties")
+  expect advice_line(tab) == "DIFFICULTIES ends 231 m from the krill."
+  swim_words(tab, "difficulties")
+  expect own_gauges(tab) == ["492 m", "1", "0 of 8"]
 }
 
 // How far a first word ends from the krill, worked out afresh from README.md's account of swimming.

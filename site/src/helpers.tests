@@ -91,6 +91,8 @@ pub fn text_of(tab: BrowserTab, selector: Str) -> Text { tab.texts(css(selector)
 
 pub fn poster_caption(tab: BrowserTab) -> Text { tab.name_of(css("#poster")) }
 
+pub fn logbook_rows(tab: BrowserTab) -> List<Text> { tab.texts(css("tbody tr")) }
+
 // The line under the field.
 pub fn advice_line(tab: BrowserTab) -> Text { text_of(tab, ".helm [role=status]") }
 

@@ -1,14 +1,12 @@
 import random
 import test_tabs { BrowserTab, css, in_row, wait }
 import ./helpers {
-  Standing, best_dive, challenge_link, eighth_canyon_dive, enter, finish, mixed_dive, open_canyon,
-  open_link, own_gauges, poster_caption, rival_gauge, shrink_for_speed, standing, swim_words,
-  text_of, whole_dive,
+  Standing, best_dive, challenge_link, eighth_canyon_dive, enter, finish, logbook_rows, mixed_dive,
+  open_canyon, open_link, own_gauges, poster_caption, rival_gauge, shrink_for_speed, standing,
+  swim_words, text_of, whole_dive,
 }
 
 with test_tabs
-
-fn rows(tab: BrowserTab) -> List<Text> { tab.texts(css("tbody tr")) }
 
 // The test's clock is on March 1, 2027.
 const todays_row = "Canyon 60 Today None yet"
@@ -25,7 +23,7 @@ test "the logbook opens before the first word, keeps the keys, and closes in eac
   set_time_limit(120s)
   tab = open_canyon()
   tab.click("Logbook")
-  expect rows(tab) == [todays_row]
+  expect logbook_rows(tab) == [todays_row]
   for key in ["a", "?"] { tab.press(key) }
   match each("button", "escape", "back") {
     "button" => tab.click("Close")
@@ -33,7 +31,16 @@ test "the logbook opens before the first word, keeps the keys, and closes in eac
     else => tab.back()
   }
 
-  expect rows(tab) == [] and tab.address() == "/?canyon=7" and tab.value("Your word") == ""
+  expect logbook_rows(tab) == [] and tab.address() == "/?canyon=7" and tab.value("Your word") == ""
+}
+
+test "an address for a ribbon that isn't kept shows the list, which closes onto the dive" {
+  set_time_limit(120s)
+  tab = open_link(each("/?canyon=7#logbook=9", "/?canyon=7#logbook=deep"))
+  expect logbook_rows(tab) == [todays_row]
+  tab.click("Close")
+  expect logbook_rows(tab) == [] and tab.address() == "/?canyon=7"
+  expect standing(tab) == Standing { canyon: 7, words: 0 }
 }
 
 test "a swim waits while the logbook is open" {
@@ -51,7 +58,7 @@ test "Race leaves the dive in another canyon alone, and beating the rival doesn'
   tab = open_with_record()
   enter(tab, "water")
   tab.click("Logbook")
-  expect rows(tab) == [todays_row, "Canyon 7 13 words Race See ribbon"]
+  expect logbook_rows(tab) == [todays_row, "Canyon 7 13 words Race See ribbon"]
   tab.click("Race")
   expect tab.address() == "/?canyon=7" and rival_gauge(tab) == ["13", "0 m", "0 of 8"]
   finish(tab, best_dive)
@@ -61,7 +68,7 @@ test "Race leaves the dive in another canyon alone, and beating the rival doesn'
 
   // The kept dive is now another rival.
   tab.click("Logbook")
-  expect rows(tab)[1] == "Canyon 7 8 words Race See ribbon"
+  expect logbook_rows(tab)[1] == "Canyon 7 8 words Race See ribbon"
   tab.click("See ribbon")
   expect tab.texts(css(".word")).join(" ") == best_dive
   tab.click("Race")
@@ -110,13 +117,13 @@ test "a record from before the logbook has no dive until one equals it" {
   tab.reload()
   finish(tab, whole_dive)
   tab.click("Logbook")
-  expect rows(tab) == [todays_row, "Canyon 7 9 words"]
+  expect logbook_rows(tab) == [todays_row, "Canyon 7 9 words"]
   for button in ["Close", "Dive again"] { tab.click(button) }
   enter(tab, mixed_dive.0)
   tab.type("Keyboard layout", "Dvorak")
   finish(tab, mixed_dive.1)
   tab.click("Logbook")
-  expect rows(tab) == [todays_row, "Canyon 7 9 words Race See ribbon"]
+  expect logbook_rows(tab) == [todays_row, "Canyon 7 9 words Race See ribbon"]
 }
 
 test "of two tabs that finish by turns, the better dive is kept, and an open logbook shows it" {
@@ -129,7 +136,7 @@ test "of two tabs that finish by turns, the better dive is kept, and an open log
     if best_dive.words().list().get(at) is some(other) { enter(fast, other) }
   }
 
-  expect rows(reader) == [todays_row, "Canyon 7 8 words Race See ribbon"]
+  expect logbook_rows(reader) == [todays_row, "Canyon 7 8 words Race See ribbon"]
   reader.click("Race")
   expect rival_gauge(reader)[0] == "8"
 }
@@ -143,9 +150,10 @@ test "a long logbook has pages, and fits a phone" {
   tab.resize(321, 640)
   tab.click("Logbook")
   expect not tab.overflows_horizontally(css("html, dialog, dialog div"))
-  first_page = rows(tab)
+  first_page = logbook_rows(tab)
   tab.click("Next page")
-  expect (first_page + rows(tab))[2..] == List.filled_by(40, at => "Canyon {99_960 + at} 112 words")
+  expect (first_page + logbook_rows(tab))[2..]
+    == List.filled_by(40, at => "Canyon {99_960 + at} 112 words")
 }
 
 test "See ribbon shows the kept dive and shares it, and leaves the dive under way untouched" {

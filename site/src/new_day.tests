@@ -1,8 +1,8 @@
 import clock { FakeClock }
 import test_tabs { BrowserTab, becomes_true, css, open_blank_tab, wait }
 import ./helpers {
-  Standing, eighth_canyon_dive, enter, finish, open_link, poster_caption, shrink_for_speed,
-  standing, text_of, whole_dive,
+  Standing, eighth_canyon_dive, enter, finish, logbook_rows, open_link, poster_caption,
+  shrink_for_speed, standing, text_of, whole_dive,
 }
 
 // It's 23:50 on January 8, 2027, whose canyon is 8.
@@ -32,8 +32,7 @@ test "the day after a finished dive, a reload opens the new canyon, and the logb
   tab.reload()
   expect standing(tab) == Standing { canyon: 9, words: 0 }
   tab.click("Logbook")
-  expect tab.texts(css("tbody tr"))
-    == ["Canyon 9 Today None yet", "Canyon 8 9 words Race See ribbon"]
+  expect logbook_rows(tab) == ["Canyon 9 Today None yet", "Canyon 8 9 words Race See ribbon"]
   tab.click("Canyon 8")
   expect poster_caption(tab) == finished_caption
 }

@@ -1,5 +1,5 @@
 import test_tabs { css }
-import ./helpers { enter, open_canyon, text_of }
+import ./helpers { advice_line, enter, open_canyon, text_of }
 
 with test_tabs
 
@@ -56,4 +56,18 @@ test "each key does its job wherever the focus is, unless it presses the button 
   }
 
   expect text_of(tab, "#words") == if is_button { "0" } else { "2" }
+}
+
+test "the field holds 16 letters, and the keys on the screen work at its end, not at the caret" {
+  set_time_limit(120s)
+  tab = open_canyon()
+  tab.type("Your word", "responsibilitiesxy")
+  expect tab.value("Your word") == "responsibilities"
+  expect advice_line(tab) == "RESPONSIBILITIES ends 238 m from the krill."
+  for key in "escape a n t left left".words() { tab.press(key) }
+  tab.click("Delete a letter")
+  expect tab.value("Your word") == "an"
+  tab.press("left")
+  tab.click(css(".half button", text: "d"))
+  expect tab.value("Your word") == "and"
 }
