@@ -4,8 +4,8 @@ import crc
 import ./canyon { CanyonNumber }
 import ./dive { Dive }
 import ./keyboard { Layout }
-import ./logbook { SavedWord }
-import ./rival { Rival, SavedRival }
+import ./rival { Rival }
+import ./saved_dive { SavedRival, SavedWord }
 
 pub fn code_of(dive: Dive, hints: Size) -> Text {
   words = dive.strokes.map(stroke => "{stroke.word}:{stroke.layout.name}")
@@ -18,7 +18,7 @@ pub fn rival_in(code: Str, canyon: CanyonNumber, vocabulary: [Text]) -> Rival? {
     rival.dive.canyon.number == canyon and code_of(rival.dive, rival.hints) == code
   }
 
-  rival = try (try parse(code)).replay(canyon, vocabulary)
+  rival = try Rival.from_saved(try parse(code), canyon, vocabulary)
 
   // Writing the code again checks all that `parse` skips, which includes the canyon and the CRC.
   if code_of(rival.dive, rival.hints) == code { rival } else { none }

@@ -7,9 +7,11 @@ import ./dive { Dive }
 import ./ghost
 import ./hint
 import ./keyboard { Layout }
-import ./logbook { Records, SavedDive, SavedDives, Settings }
+import ./logbook { Records }
 import ./playback { Playhead }
 import ./rival { Rival }
+import ./saved_dive { SavedDive, SavedDives }
+import ./settings { Settings }
 import ./vocabulary
 
 const longest_draft = 16
@@ -112,7 +114,9 @@ pub fn saved_in(number: CanyonNumber) -> SavedDive {
   SavedDive { canyon: number }
 }
 
-fn rival_of(saved: SavedDive) -> Rival? { (try saved.rival).replay(saved.canyon, vocabulary.words) }
+fn rival_of(saved: SavedDive) -> Rival? {
+  Rival.from_saved(try saved.rival, saved.canyon, vocabulary.words)
+}
 
 fn ghost_goal() -> Playhead { ghost_pace(@playhead) }
 

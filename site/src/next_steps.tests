@@ -5,7 +5,7 @@ import ./helpers {
   rival_gauge, shrink_for_speed, whole_dive,
 }
 import ./hint
-import ./logbook { SavedDive }
+import ./saved_dive { SavedDive }
 import ./vocabulary
 
 type RefusingCopier {}
@@ -62,7 +62,11 @@ test "either link is there in full, however long, in a notice that fits any wind
   code = challenge.code_of(dive, 0)
   expect code.size > 2000
   tab = open_phone("/?canyon=8", 320, 568)
-  tab.store(:session, "dive", json.encode(SavedDive { canyon: 7, words: logbook.words_of(dive) }))
+  tab.store(:session, "dive", json.encode(SavedDive {
+    canyon: 7,
+    words: saved_dive.words_of(dive),
+  }))
+
   tab.visit("/?canyon=7")
   for (width, height) in [(320, 568), (667, 320), (1280, 800)] {
     tab.resize(width, height)

@@ -4,8 +4,8 @@ import widgets/dialog
 import widgets/toasts
 import ./challenge
 import ./game
-import ./logbook { SavedDive }
 import ./rival { Rival }
+import ./saved_dive { SavedDive }
 import ./vocabulary
 
 // If the tab's race against this rival is over, Race starts the rematch, and a link shows the

@@ -1,8 +1,7 @@
 // A rival is someone's finished dive, which a player can race.
-import json { Json }
 import ./canyon { CanyonNumber }
 import ./dive { Dive, courses_eaten }
-import ./logbook { SavedDive, SavedWord }
+import ./saved_dive { SavedDive, SavedRival, has_words, words_of }
 
 pub type Rival { pub readonly dive: Dive, pub readonly hints: Size }
   claim courses_eaten(@dive.strokes) == 8
@@ -49,45 +48,41 @@ pub fn Rival.outcome(self, own: Dive, own_hints: Size) -> Outcome? {
 
 pub fn Outcome.sentence(self) -> Text { "{@verdict.label}, {@own_score} to {@rival_score}" }
 
-// A rival is kept as its words and played again, as a dive is.
-pub data SavedRival { words: List<SavedWord>, hints: Int }
-pub SavedRival is Json
-
 pub fn Rival.saved(self) -> SavedRival {
-  claim result.hints == @hints and logbook.has_words(@dive, result.words)
+  claim result.hints == @hints and has_words(@dive, result.words)
 
-  SavedRival { words: logbook.words_of(@dive), hints: @hints }
+  SavedRival { words: words_of(@dive), hints: @hints }
 }
 
 // Unlike a dive, a rival comes back whole or not at all.
-pub fn SavedRival.replay(self, canyon: CanyonNumber, vocabulary: [Text]) -> Rival? {
+pub fn Rival.from_saved(saved: SavedRival, canyon: CanyonNumber, vocabulary: [Text]) -> Rival? {
   claim if result is some(rival) {
     rival.dive.canyon.number == canyon
-      and rival.hints == @hints
-      and logbook.has_words(rival.dive, @words)
+      and rival.hints == saved.hints
+      and has_words(rival.dive, saved.words)
   }
 
   // A whole dive is never turned away for the number of hints that it took.
-  claim if SavedDive { canyon, words: @words }.replay(vocabulary) returns played {
-    is_whole = played.strokes.size == @words.size and courses_eaten(played.strokes) == 8
-    (result is not none) == (is_whole and Size.of(@hints) is not none)
+  claim if SavedDive { canyon, words: saved.words }.replay(vocabulary) returns played {
+    is_whole = played.strokes.size == saved.words.size and courses_eaten(played.strokes) == 8
+    (result is not none) == (is_whole and Size.of(saved.hints) is not none)
   }
 
-  hints = try Size.of(@hints)
-  dive = SavedDive { canyon, words: @words }.replay(vocabulary)
-  if dive.strokes.size < @words.size or not dive.is_finished() { return none }
+  hints = try Size.of(saved.hints)
+  dive = SavedDive { canyon, words: saved.words }.replay(vocabulary)
+  if dive.strokes.size < saved.words.size or not dive.is_finished() { return none }
   Rival { dive, hints }
 }
 
 // A rival that comes back from a dive's words has exactly that dive's flaps and catches.
 pub proof fn ghost_is_its_player(played: Dive, saved: SavedRival, vocabulary: [Text]) {
-  require logbook.has_words(played, saved.words)
+  require has_words(played, saved.words)
 
-  claim if saved.replay(played.canyon.number, vocabulary) returns some(rival) {
+  claim if Rival.from_saved(saved, played.canyon.number, vocabulary) returns some(rival) {
     rival.dive.strokes == played.strokes
   }
 
-  if saved.replay(played.canyon.number, vocabulary) returns some(rival) {
+  if Rival.from_saved(saved, played.canyon.number, vocabulary) returns some(rival) {
     dive.same_words_swim_alike(played, rival.dive)
   }
 }

@@ -1,0 +1,117 @@
+// The form that dives are saved in, and how they come back from it.
+import json { Json }
+import ./canyon { CanyonNumber }
+import ./dive { Dive, courses_eaten }
+import ./hint_tally { HintTally }
+import ./keyboard { Layout }
+
+// A dive is kept as its words and played again, so what's saved can't get around the rules.
+pub data SavedDive {
+  canyon: CanyonNumber,
+  words: List<SavedWord> = [],
+  hinted_turns: List<Int> = [],
+  abandoned_hints: Size = 0,
+  rival: SavedRival? = none,
+}
+
+pub SavedDive is Json
+
+pub data SavedWord { word: Text, layout: Layout }
+pub SavedWord is Json
+
+// A rival is kept as its words and played again, as a dive is.
+pub data SavedRival { words: List<SavedWord>, hints: Int }
+pub SavedRival is Json
+
+// The dive has just these words, in order, each on its own layout.
+pub spec fn has_words(dive: Dive, words: [SavedWord]) -> Bool {
+  dive.strokes.size == words.size and every turn, stroke in dive.strokes {
+    stroke.word == words[turn].word and stroke.layout == words[turn].layout
+  }
+}
+
+pub fn words_of(dive: Dive) -> List<SavedWord> {
+  claim has_words(dive, result)
+
+  dive.strokes.map(stroke => SavedWord { word: stroke.word, layout: stroke.layout })
+}
+
+pub fn SavedDive.from(dive: Dive, hints: HintTally, rival: SavedRival?) -> SavedDive {
+  // Saving a dive neither drops a hint nor adds one.
+  claim result.hints().seen() == hints.seen()
+
+  SavedDive {
+    canyon: dive.canyon.number,
+    words: words_of(dive),
+    hinted_turns: hints.turns.keys(),
+    abandoned_hints: hints.abandoned,
+    rival,
+  }
+}
+
+pub fn SavedDive.hints(self) -> HintTally {
+  HintTally { turns: Set.of(@hinted_turns), abandoned: @abandoned_hints }
+}
+
+// This stops at a word that's refused, since those after it would start from the wrong place.
+pub fn SavedDive.replay(self, vocabulary: [Text]) -> Dive {
+  claim result.canyon.number == @canyon
+  claim every turn, stroke in result.strokes {
+    @words.get(turn) is some(saved) and stroke.word == saved.word and stroke.layout == saved.layout
+  }
+
+  claim if @words.get(result.strokes.size) is some(left_out) {
+    result.refusal(left_out.word, vocabulary) is not none
+  }
+
+  var dive = Dive(@canyon)
+  for saved in @words {
+    dive.play(saved.word, saved.layout, vocabulary) catch _ { break }
+  }
+
+  dive
+}
+
+// Whether these are the words of a rival that this dive is still racing, and so mustn't be shown.
+pub fn SavedDive.hides(self, words: [SavedWord], vocabulary: [Text]) -> Bool {
+  @rival is some(raced) and raced.words == words and not @replay(vocabulary).is_finished()
+}
+
+// A tab's dives, by their canyons' numbers.
+pub data SavedDives { by_canyon: Map<Int, SavedDive> = Map() }
+pub SavedDives is Json
+
+// The dive that an address with no number opens.
+pub fn SavedDives.opening(
+  self,
+  today: CanyonNumber,
+  latest: SavedDive?,
+  vocabulary: [Text],
+) -> SavedDive {
+  // A dive in the day's canyon comes first, and is never passed over for a fresh one.
+  claim if @by_canyon.get(today) is some(own) { result == own }
+  claim if not @by_canyon.has(today) and latest is none { result == SavedDive { canyon: today } }
+  claim if not @by_canyon.has(today)
+      and latest is some(last)
+      and last.replay(vocabulary) returns played {
+    goes_on =
+      last.canyon == today or (played.strokes.size > 0 and courses_eaten(played.strokes) < 8)
+    result == if goes_on { last } else { SavedDive { canyon: today } }
+  }
+
+  // Nobody is kept from the day's canyon by a dive that's over, or that never began.
+  claim if result.canyon != today
+      and not @by_canyon.has(today)
+      and result.replay(vocabulary) returns opened {
+    opened.strokes.size > 0 and not opened.is_finished()
+  }
+
+  if @by_canyon.get(today) is some(own) { return own }
+  if latest is some(last) {
+    if last.canyon == today { return last }
+    dive = last.replay(vocabulary)
+    if not dive.strokes.is_empty() and not dive.is_finished() { return last }
+  }
+
+  SavedDive { canyon: today }
+}
