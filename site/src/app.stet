@@ -23,11 +23,11 @@ view Page() {
     } else if game.shows_ribbon {
       <Summary/>
     } else {
-      <div class="sea" class.racing={game.opponent is not none}>
+      <div class="sea" class.racing={game.rival is not none}>
         <Stage key={game.dive.canyon.number}/>
         <div id="readings">
           <Masthead/>
-          if game.opponent is some(rival) { <RivalGauge rival={rival}/> }
+          if game.rival is some(rival) { <RivalGauge rival={rival}/> }
         </div>
       </div>
       if game.dive.strokes.is_empty() { <Lesson/> }

@@ -29,7 +29,7 @@ live records = storage.slot("records", Records {})
 var opened = opening_dive()
 
 pub var dive = @opened.replay(vocabulary.words)
-pub var opponent = rival_of(@opened)
+pub var rival = rival_of(@opened)
 
 // This is read once, so that another tab can't change the layout in the middle of a word.
 pub var layout = @settings.value.layout
@@ -38,8 +38,8 @@ pub var layout = @settings.value.layout
 pub var draft = ""
 pub var was_refused = false
 
-var hint_tally = @opened.hints()
-pub live hints_taken = @hint_tally.seen()
+var tally = @opened.tally()
+pub live hints = @tally.hints()
 
 pub var playhead = Playhead(playback.all_flaps(@dive).size)
 
@@ -62,12 +62,12 @@ pub live flaps_done = @playhead.flaps_done
 pub live is_swimming = @flaps_done < @flaps.size
 pub live meal = playback.meal(@dive, @flaps_done)
 
-pub live ghost_flaps = @opponent.map(rival => playback.all_flaps(rival.dive)) else []
+pub live ghost_flaps = @rival.map(it => playback.all_flaps(it.dive)) else []
 pub live ghost_flaps_done = @ghost_playhead.flaps_done
 pub live ghost_swimmer = playback.swimmer(@ghost_flaps, @ghost_playhead)
 live is_anyone_swimming = @is_swimming or @ghost_playhead != ghost_goal()
 
-pub live outcome = @opponent?.outcome(@dive, @hints_taken)
+pub live outcome = @rival?.outcome(@dive, @hints)
 
 pub live refusal = @dive.refusal(@draft, vocabulary.words)
 pub live preview = @dive.preview(@draft, @layout)
@@ -121,7 +121,7 @@ fn rival_of(saved: SavedDive) -> Rival? {
 fn ghost_goal() -> Playhead { ghost_pace(@playhead) }
 
 fn ghost_pace(own: Playhead) -> Playhead {
-  @opponent.map(rival => ghost.pace(@dive, own, rival.dive)) else Playhead(0)
+  @rival.map(it => ghost.pace(@dive, own, it.dive)) else Playhead(0)
 }
 
 fn finish_swims() {
@@ -129,7 +129,7 @@ fn finish_swims() {
   @ghost_playhead = ghost_goal()
 }
 
-fn as_saved() -> SavedDive { SavedDive.from(@dive, @hint_tally, @opponent?.saved()) }
+fn as_saved() -> SavedDive { SavedDive.from(@dive, @tally, @rival?.saved()) }
 
 fn save_dive() {
   saved = as_saved()
@@ -139,8 +139,8 @@ fn save_dive() {
 
 fn load_dive(saved: SavedDive) {
   @dive = saved.replay(vocabulary.words)
-  @opponent = rival_of(saved)
-  @hint_tally = saved.hints()
+  @rival = rival_of(saved)
+  @tally = saved.tally()
   finish_swims()
   @silent_catches = @dive.catches()
   @shows_ribbon = false
@@ -161,7 +161,7 @@ pub fn begin(fresh: SavedDive) {
 }
 
 pub fn dive_again() {
-  begin(SavedDive { canyon: @dive.canyon.number, rival: @opponent?.saved() })
+  begin(SavedDive { canyon: @dive.canyon.number, rival: @rival?.saved() })
 }
 
 // This gives up the dive that's under way, and its rival.
@@ -172,7 +172,7 @@ pub fn leave_for(number: CanyonNumber) {
 }
 
 pub fn stop_racing() {
-  @opponent = none
+  @rival = none
   @ghost_playhead = ghost_goal()
   save_dive()
 }
@@ -232,7 +232,7 @@ pub fn set_draft(text: Str) {
 // The hint is put in the field, where it's previewed, and the player may still choose another.
 pub fn take_hint() {
   set_draft(hint.best_word(@dive, @layout, vocabulary.words) else return)
-  @hint_tally.add(@dive)
+  @tally.add(@dive)
   save_dive()
 }
 
@@ -247,15 +247,15 @@ pub fn play_draft() {
   set_draft("")
   save_dive()
   if @dive.is_finished() {
-    (finished, hints) = (@dive, @hints_taken)
-    @records.change(it => it.enter(finished, hints, vocabulary.words))
+    (finished, hint_count) = (@dive, @hints)
+    @records.change(it => it.enter(finished, hint_count, vocabulary.words))
   }
 }
 
 // Only that word's flaps are cut, so the words before it go on being swum.
 pub fn take_back() {
   set_draft(@dive.take_back() else return)
-  @hint_tally.step_back(@dive)
+  @tally.step_back(@dive)
   at_rest = Playhead(playback.all_flaps(@dive).size)
   @playhead.cut_back(at_rest.flaps_done)
   @ghost_playhead.cut_back(ghost_pace(at_rest).flaps_done)

@@ -30,8 +30,8 @@ pub fn best_word(dive: Dive, layout: Layout, vocabulary: [Text]) -> Text? {
 
 // What "nearer" means in the claims. It mustn't measure with `miss` or its helpers, or one slip
 // would change both the hint and its judge.
-pub spec fn ends_nearer(dive: Dive, layout: Layout, word: Str, rival: Str, food: Point) -> Bool {
-  (near, far) = (last_bead(dive, layout, word), last_bead(dive, layout, rival))
+pub spec fn ends_nearer(dive: Dive, layout: Layout, word: Str, other: Str, food: Point) -> Bool {
+  (near, far) = (last_bead(dive, layout, word), last_bead(dive, layout, other))
   square(near.x - food.x) + square(near.y - food.y)
     < square(far.x - food.x) + square(far.y - food.y)
 }

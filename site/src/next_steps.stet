@@ -26,12 +26,8 @@ pub view NextSteps() {
     <button on.click={if await may_leave() { game.dive_again() }}>
       <Icon name={icons.rotate_ccw}/>"Dive again"
     </button>
-    <Sharing
-      key={challenge.code_of(game.dive, game.hints_taken)}
-      dive={game.dive}
-      hints={game.hints_taken}
-    />
-    if game.opponent is not none {
+    <Sharing key={challenge.code_of(game.dive, game.hints)} dive={game.dive} hints={game.hints}/>
+    if game.rival is not none {
       <button class="ghost whole-row" on.click={game.stop_racing()}>"Stop racing"</button>
     }
   </div>

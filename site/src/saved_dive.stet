@@ -36,20 +36,20 @@ pub fn words_of(dive: Dive) -> List<SavedWord> {
   dive.strokes.map(stroke => SavedWord { word: stroke.word, layout: stroke.layout })
 }
 
-pub fn SavedDive.from(dive: Dive, hints: HintTally, rival: SavedRival?) -> SavedDive {
+pub fn SavedDive.from(dive: Dive, tally: HintTally, rival: SavedRival?) -> SavedDive {
   // Saving a dive neither drops a hint nor adds one.
-  claim result.hints().seen() == hints.seen()
+  claim result.tally().hints() == tally.hints()
 
   SavedDive {
     canyon: dive.canyon.number,
     words: words_of(dive),
-    hinted_turns: hints.turns.keys(),
-    abandoned_hints: hints.abandoned,
+    hinted_turns: tally.turns.keys(),
+    abandoned_hints: tally.abandoned,
     rival,
   }
 }
 
-pub fn SavedDive.hints(self) -> HintTally {
+pub fn SavedDive.tally(self) -> HintTally {
   HintTally { turns: Set.of(@hinted_turns), abandoned: @abandoned_hints }
 }
 

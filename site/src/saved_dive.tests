@@ -14,7 +14,7 @@ test "a saved dive comes back the same" (turns: List<(u16, Layout)>, number: Can
 
 test "a save from before words could be taken back keeps its hints" {
   saved = json.decode<SavedDive>(`{"canyon": 7, "words": [], "hinted_turns": [0]}`)
-  expect saved.hints().seen() == 1
+  expect saved.tally().hints() == 1
 }
 
 test "a save that reuses a word is cut short there" {

@@ -8,7 +8,7 @@ import ./playback
 import ./vector { Vector }
 
 live ribbon = band.pieces(game.dive)
-live ghost_ribbon = game.opponent.map(rival => band.pieces(rival.dive)) else []
+live ghost_ribbon = game.rival.map(rival => band.pieces(rival.dive)) else []
 
 pub view Stage() {
   <canvas id="stage" role="img" aria-label="The canyon" on.mount={await animate(element)}></canvas>
@@ -41,7 +41,7 @@ fn paint_frame(pen: Pen, edit motion: Motion, size: Vector, covered: F64, second
     preview: game.preview,
     is_playable: game.refusal is none,
     is_on_target: game.is_on_target,
-    ghost: if game.opponent is none { none } else { game.ghost_swimmer },
+    ghost: if game.rival is none { none } else { game.ghost_swimmer },
     ghost_wake: @ghost_ribbon[..game.ghost_flaps_done],
   }
 

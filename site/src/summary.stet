@@ -18,7 +18,7 @@ const most_sharpness = 2.5
 pub view Summary() {
   heading = if game.dive.is_finished() { "A well-fed octopus" } else { "Your dive so far" }
 
-  <Sheet heading={heading} dive={game.dive} hints={game.hints_taken} outcome={game.outcome}>
+  <Sheet heading={heading} dive={game.dive} hints={game.hints} outcome={game.outcome}>
     <NextSteps/>
   </Sheet>
 }
