@@ -2,7 +2,7 @@
 import router
 import storage
 import ./advice
-import ./canyon { CanyonNumber, canyon_of_the_day }
+import ./canyon { CanyonNumber }
 import ./dive { Dive }
 import ./ghost
 import ./hint
@@ -10,23 +10,18 @@ import ./keyboard { Layout }
 import ./logbook { Records }
 import ./playback { Playhead }
 import ./rival { Rival }
-import ./saved_dive { SavedDive, SavedDives }
+import ./saved_dive { SavedDive }
 import ./settings { Settings }
+import ./tab_dives
 import ./vocabulary
 
 const longest_draft = 16
 
-// Each tab has dives of its own, so two can't overwrite each other's words. It keeps one for each
-// canyon, so that following a link doesn't either.
-live saved_dives =
-  storage.slot("dives", SavedDives {}, area: :session, on.outside_change: catch_up())
-
-live latest_dive = storage.slot<SavedDive?>("dive", none, area: :session)
 live settings = storage.slot("settings", Settings {})
 live records = storage.slot("records", Records {})
 
 // This is read once, so that the dive, its rival and its hints are all of one canyon at midnight.
-var opened = opening_dive()
+var opened = tab_dives.opening(asked_canyon())
 
 pub var dive = @opened.replay(vocabulary.words)
 pub var rival = rival_of(@opened)
@@ -81,38 +76,13 @@ pub fn kept_dive(number: CanyonNumber) -> Rival? {
   @records.value.kept_dive(number, vocabulary.words)
 }
 
-pub fn is_hidden(kept: Rival) -> Bool {
-  saved_in(kept.dive.canyon.number).hides(kept.saved().words, vocabulary.words)
-}
-
 fn asked_kept_dive() -> Rival? {
   number = try CanyonNumber.of(try router.fragment().strip_prefix("logbook=")?.to_int())
   kept = try kept_dive(number)
-  if is_hidden(kept) { none } else { kept }
+  if tab_dives.is_racing(kept) { none } else { kept }
 }
 
 pub fn asked_canyon() -> CanyonNumber? { CanyonNumber.of(try router.query("canyon")?.to_int()) }
-
-// This tab's dive in the canyon that the address asks for, or else in the day's. If it has none in
-// the day's, its latest goes on if that's under way, as one that began before midnight may be.
-fn opening_dive() -> SavedDive {
-  if asked_canyon() is some(number) { return saved_in(number) }
-  today = canyon_of_the_day(Clock.now())
-  @saved_dives.value.opening(today, @latest_dive.value, vocabulary.words)
-}
-
-// The oldest saves have only a latest dive, which the next word in another canyon would replace.
-task file_latest_dive {
-  latest = @latest_dive.value else return
-  if @saved_dives.value.by_canyon.has(latest.canyon) { return }
-  @saved_dives.change(it => it.by_canyon[latest.canyon] = latest)
-}
-
-pub fn saved_in(number: CanyonNumber) -> SavedDive {
-  if @saved_dives.value.by_canyon.get(number) is some(saved) { return saved }
-  if @latest_dive.value is some(saved) and saved.canyon == number { return saved }
-  SavedDive { canyon: number }
-}
 
 fn rival_of(saved: SavedDive) -> Rival? {
   Rival.from_saved(try saved.rival, saved.canyon, vocabulary.words)
@@ -131,11 +101,7 @@ fn finish_swims() {
 
 fn as_saved() -> SavedDive { SavedDive.from(@dive, @tally, @rival?.saved()) }
 
-fn save_dive() {
-  saved = as_saved()
-  @saved_dives.change(it => it.by_canyon[saved.canyon] = saved)
-  @latest_dive.set(saved)
-}
+fn save_dive() { tab_dives.keep(as_saved()) }
 
 fn load_dive(saved: SavedDive) {
   @dive = saved.replay(vocabulary.words)
@@ -148,8 +114,11 @@ fn load_dive(saved: SavedDive) {
 }
 
 // Back can restore the page as it was left, though a later page has gone on with the same dive.
-fn catch_up() {
-  saved = @saved_dives.value.by_canyon.get(@dive.canyon.number) else return
+task catch_up {
+  run while tab_dives.outside_changes > 0
+  restart on tab_dives.outside_changes
+
+  saved = tab_dives.all.by_canyon.get(@dive.canyon.number) else return
   if saved != as_saved() { load_dive(saved) }
 }
 
@@ -166,8 +135,7 @@ pub fn dive_again() {
 
 // This gives up the dive that's under way, and its rival.
 pub fn leave_for(number: CanyonNumber) {
-  given_up = @dive.canyon.number
-  @saved_dives.change(it => _ = it.by_canyon.swap_remove(given_up))
+  tab_dives.give_up(@dive.canyon.number)
   begin(SavedDive { canyon: number })
 }
 
@@ -181,7 +149,7 @@ pub fn stop_racing() {
 task follow_address {
   restart on router.query("canyon")
 
-  saved = opening_dive()
+  saved = tab_dives.opening(asked_canyon())
   if saved.canyon == @dive.canyon.number { return }
   load_dive(saved)
   arrive()

@@ -7,6 +7,7 @@ import widgets/dialog
 import ./canyon { CanyonNumber, canyon_of_the_day }
 import ./game
 import ./race
+import ./tab_dives
 
 data Entry { canyon: CanyonNumber }
 Entry is fields.Fields
@@ -88,7 +89,7 @@ view Record(number: CanyonNumber) {
 
 view KeptDive(number: CanyonNumber) {
   if game.kept_dive(number) is some(kept) {
-    is_hidden = game.is_hidden(kept)
+    is_hidden = tab_dives.is_racing(kept)
     <div class="offers">
       <button class="small primary" on.click={race.start(kept)}>"Race"</button>
       <button class="small" disabled={is_hidden} on.click={router.replace("#logbook={number}")}>

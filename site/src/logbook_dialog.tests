@@ -224,6 +224,10 @@ test "Back to your dive takes one press from a second kept ribbon" {
   }
 }
 
+fn saves(tab: BrowserTab) -> (Text?, Text?) {
+  (tab.stored(:session, "dives"), tab.stored(:local, "records"))
+}
+
 test "after any walk among kept ribbons, one press brings back the dive, and nothing saved has changed" {
   set_time_limit(240s)
   (address, seed) = each(("/?canyon=9", 1), ("/", 2))
@@ -232,8 +236,7 @@ test "after any walk among kept ribbons, one press brings back the dive, and not
   swim_words(tab, "water")
   tab.click("Hint")
   left = (tab.address(), text_of(tab, "hgroup p"), own_gauges(tab))
-  saved =
-    (tab.stored(:session, "dives"), tab.stored(:session, "dive"), tab.stored(:local, "records"))
+  saved = saves(tab)
   for _ in 0..6 {
     tab.type("Your word", "isl")
     var draft = "isl", ribbons = 1
@@ -265,9 +268,7 @@ test "after any walk among kept ribbons, one press brings back the dive, and not
     expect tab.value("Your word") == draft
   }
 
-  expect saved.0 is not none and saved.1 is not none and saved.2 is not none
-  expect saved
-    == (tab.stored(:session, "dives"), tab.stored(:session, "dive"), tab.stored(:local, "records"))
+  expect saved.0 is not none and saved.1 is not none and saves(tab) == saved
 }
 
 test "a look at one kept ribbon leaves no extra step for the browser's Back" {

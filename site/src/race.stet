@@ -6,6 +6,7 @@ import ./challenge
 import ./game
 import ./rival { Rival }
 import ./saved_dive { SavedDive }
+import ./tab_dives
 import ./vocabulary
 
 // If the tab's race against this rival is over, Race starts the rematch, and a link shows the
@@ -14,7 +15,7 @@ pub action start(rival: Rival, is_from_link: Bool = false) {
   restart if running
 
   number = rival.dive.canyon.number
-  saved = game.saved_in(number)
+  saved = tab_dives.all.in_canyon(number)
   if saved.rival == rival.saved() and (is_from_link or not is_over(saved)) {
     router.replace("?canyon={number}")
     game.arrive()

@@ -77,25 +77,60 @@ pub fn SavedDive.hides(self, words: [SavedWord], vocabulary: [Text]) -> Bool {
   @rival is some(raced) and raced.words == words and not @replay(vocabulary).is_finished()
 }
 
-// A tab's dives, by their canyons' numbers.
-pub data SavedDives { by_canyon: Map<Int, SavedDive> = Map() }
+// A tab's dives, by their canyons' numbers, and which of them was saved last.
+pub data SavedDives { by_canyon: Map<Int, SavedDive> = Map(), latest_canyon: CanyonNumber? = none }
 pub SavedDives is Json
 
+pub fn SavedDives.in_canyon(self, number: CanyonNumber) -> SavedDive {
+  @by_canyon.get(number) else SavedDive { canyon: number }
+}
+
+pub fn SavedDives.latest(self) -> SavedDive? { @by_canyon.get(try @latest_canyon) }
+
+// This takes the place of the dive in that canyon, and leaves the others alone.
+pub fn SavedDives.keep(edit self, saved: SavedDive) {
+  claim @latest() == saved and @by_canyon.get(saved.canyon) == saved
+  claim every number: Int {
+    if number != saved.canyon { @by_canyon.get(number) == (old @by_canyon).get(number) }
+  }
+
+  @by_canyon[saved.canyon] = saved
+  @latest_canyon = saved.canyon
+}
+
+// An old save has no `latest_canyon`. It has that whole dive under another key instead, and in the
+// oldest saves that's the only copy.
+pub fn SavedDives.upgraded(self, old_latest: SavedDive?) -> SavedDives {
+  claim if @latest_canyon is none and old_latest is some(last) {
+    kept = @by_canyon.get(last.canyon) else last
+    result.latest() == kept and result.by_canyon.get(last.canyon) == kept
+  } else {
+    result == self
+  }
+
+  // No other dive is lost, changed or made up.
+  claim every number: Int {
+    if number != old_latest?.canyon { result.by_canyon.get(number) == @by_canyon.get(number) }
+  }
+
+  var dives = copy self
+  if @latest_canyon is none and old_latest is some(last) {
+    dives.latest_canyon = last.canyon
+    if not @by_canyon.has(last.canyon) { dives.by_canyon[last.canyon] = last }
+  }
+
+  dives
+}
+
 // The dive that an address with no number opens.
-pub fn SavedDives.opening(
-  self,
-  today: CanyonNumber,
-  latest: SavedDive?,
-  vocabulary: [Text],
-) -> SavedDive {
+pub fn SavedDives.opening(self, today: CanyonNumber, vocabulary: [Text]) -> SavedDive {
   // A dive in the day's canyon comes first, and is never passed over for a fresh one.
   claim if @by_canyon.get(today) is some(own) { result == own }
-  claim if not @by_canyon.has(today) and latest is none { result == SavedDive { canyon: today } }
+  claim if not @by_canyon.has(today) and @latest() is none { result == SavedDive { canyon: today } }
   claim if not @by_canyon.has(today)
-      and latest is some(last)
+      and @latest() is some(last)
       and last.replay(vocabulary) returns played {
-    goes_on =
-      last.canyon == today or (played.strokes.size > 0 and courses_eaten(played.strokes) < 8)
+    goes_on = played.strokes.size > 0 and courses_eaten(played.strokes) < 8
     result == if goes_on { last } else { SavedDive { canyon: today } }
   }
 
@@ -107,8 +142,7 @@ pub fn SavedDives.opening(
   }
 
   if @by_canyon.get(today) is some(own) { return own }
-  if latest is some(last) {
-    if last.canyon == today { return last }
+  if @latest() is some(last) {
     dive = last.replay(vocabulary)
     if not dive.strokes.is_empty() and not dive.is_finished() { return last }
   }
