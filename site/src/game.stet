@@ -1,6 +1,7 @@
 // The state of the page, and the ways that a player can change it.
 import router
 import storage
+import ./address
 import ./advice
 import ./canyon { CanyonNumber }
 import ./dive { Dive }
@@ -21,7 +22,7 @@ live settings = storage.slot("settings", Settings {})
 live records = storage.slot("records", Records {})
 
 // This is read once, so that the dive, its rival and its hints are all of one canyon at midnight.
-var opened = tab_dives.opening(asked_canyon())
+var opened = tab_dives.opening(address.asked_canyon)
 
 pub var dive = @opened.replay(vocabulary.words)
 pub var rival = rival_of(@opened)
@@ -45,9 +46,7 @@ pub var silent_catches = @dive.catches()
 
 pub var shows_ribbon = @dive.is_finished()
 
-// The address ends in #logbook for the list, and in #logbook=7 for the dive that's kept for
-// canyon 7.
-pub live is_in_logbook = router.fragment().cut('=').0 == "logbook"
+pub live is_in_logbook = address.fragment is :logbook | :kept_ribbon(_)
 pub live kept_in_view = asked_kept_dive()
 
 pub live is_in_view = not @shows_ribbon and not @is_in_logbook
@@ -77,12 +76,10 @@ pub fn kept_dive(number: CanyonNumber) -> Rival? {
 }
 
 fn asked_kept_dive() -> Rival? {
-  number = try CanyonNumber.of(try router.fragment().strip_prefix("logbook=")?.to_int())
+  :kept_ribbon(number) = address.fragment else return none
   kept = try kept_dive(number)
   if tab_dives.is_racing(kept) { none } else { kept }
 }
-
-pub fn asked_canyon() -> CanyonNumber? { CanyonNumber.of(try router.query("canyon")?.to_int()) }
 
 fn rival_of(saved: SavedDive) -> Rival? {
   Rival.from_saved(try saved.rival, saved.canyon, vocabulary.words)
@@ -126,7 +123,7 @@ task catch_up {
 pub fn begin(fresh: SavedDive) {
   load_dive(fresh)
   save_dive()
-  router.replace("?canyon={fresh.canyon}")
+  router.replace(address.of_canyon(fresh.canyon))
 }
 
 pub fn dive_again() {
@@ -147,9 +144,9 @@ pub fn stop_racing() {
 
 // Back and the logbook's links change the address without loading the page again.
 task follow_address {
-  restart on router.query("canyon")
+  restart on address.asked_canyon
 
-  saved = tab_dives.opening(asked_canyon())
+  saved = tab_dives.opening(address.asked_canyon)
   if saved.canyon == @dive.canyon.number { return }
   load_dive(saved)
   arrive()

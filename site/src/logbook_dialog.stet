@@ -4,6 +4,7 @@ import icons { Icon }
 import router
 import extra/data_table
 import widgets/dialog
+import ./address
 import ./canyon { CanyonNumber, canyon_of_the_day }
 import ./game
 import ./race
@@ -29,17 +30,15 @@ pub view LogbookButton() {
 
 fn open() {
   @is_over_dive = not game.is_in_logbook
-  router.step("#logbook")
+  router.step(address.of_logbook())
 }
 
 // This goes back to whatever the logbook was opened over, which may be a kept ribbon.
-fn close() { router.return_to(router.with_current_query("?")) }
+fn close() { router.return_to(address.query_only()) }
 
 pub fn back_to_dive() {
   if @is_over_dive { return close() }
-
-  // This leaves no bare "?" on an address with no number, unless its path is an odd one such as //.
-  router.replace(Href.on_this_site(router.url.cut('#').0) else router.with_current_query("?"))
+  router.replace(address.without_fragment())
 }
 
 pub view LogbookDialog() {
@@ -68,7 +67,9 @@ pub view LogbookDialog() {
       view cell(entry, field) {
         match field {
           "name" => {
-            <a href="?canyon={entry.canyon}" on.click={game.arrive()}>"Canyon {entry.canyon}"</a>
+            <a href={address.of_canyon(entry.canyon)} on.click={game.arrive()}>
+              "Canyon {entry.canyon}"
+            </a>
             if entry.canyon == @today { <small>"Today"</small> }
           }
           "record" => <Record number={entry.canyon}/>
@@ -92,7 +93,11 @@ view KeptDive(number: CanyonNumber) {
     is_hidden = tab_dives.is_racing(kept)
     <div class="offers">
       <button class="small primary" on.click={race.start(kept)}>"Race"</button>
-      <button class="small" disabled={is_hidden} on.click={router.replace("#logbook={number}")}>
+      <button
+        class="small"
+        disabled={is_hidden}
+        on.click={router.replace(address.of_kept_ribbon(number))}
+      >
         "See ribbon"
       </button>
     </div>

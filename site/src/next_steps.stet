@@ -3,6 +3,7 @@ import browser
 import icons { Icon }
 import widgets/dialog
 import widgets/toasts
+import ./address
 import ./canyon { CanyonNumber, canyon_count }
 import ./challenge
 import ./copier { Copier }
@@ -48,8 +49,8 @@ data Uncopied { link: Text, button: Text }
 view Sharing(dive: Dive, hints: Size) {
   var uncopied: Uncopied? = none
 
-  fn copy_link(button: Str, ending: Str, effect: Str) {
-    link = "{window.location.origin}{window.location.pathname}{ending}"
+  fn copy_link(button: Str, to: Href, effect: Str) {
+    link = address.shareable(to)
     if await Copier.write(link) is :copied {
       @uncopied = none
       toasts.show("Copied. Whoever opens it {effect}.", kind: :success)
@@ -67,7 +68,7 @@ view Sharing(dive: Dive, hints: Size) {
   <button on.click={await save_picture(number)}><Icon name={icons.download}/>"Save picture"</button>
   <button
     id="copy-canyon"
-    on.click={await copy_link("copy-canyon", "?canyon={number}", "dives in the same canyon")}
+    on.click={await copy_link("copy-canyon", address.of_canyon(number), "dives in the same canyon")}
   >
     <Icon name={icons.link}/>"Copy canyon link"
   </button>
@@ -78,7 +79,7 @@ view Sharing(dive: Dive, hints: Size) {
       on.click={
         await copy_link(
           "copy-challenge",
-          "?canyon={number}#challenge={challenge.code_of(dive, hints)}",
+          address.of_challenge(number, challenge.code_of(dive, hints)),
           "races your ghost",
         )
       }

@@ -2,6 +2,7 @@
 import router
 import widgets/dialog
 import widgets/toasts
+import ./address
 import ./challenge
 import ./game
 import ./rival { Rival }
@@ -17,7 +18,7 @@ pub action start(rival: Rival, is_from_link: Bool = false) {
   number = rival.dive.canyon.number
   saved = tab_dives.all.in_canyon(number)
   if saved.rival == rival.saved() and (is_from_link or not is_over(saved)) {
-    router.replace("?canyon={number}")
+    router.replace(address.of_canyon(number))
     game.arrive()
   } else if await may_replace(saved) {
     game.begin(SavedDive { canyon: number, rival: rival.saved() })
@@ -39,21 +40,19 @@ fn may_replace(saved: SavedDive) -> Bool {
 
 // A challenge that's pasted into its own canyon's tab changes the address, and loads nothing.
 task take_challenge {
-  restart on router.fragment()
+  restart on address.fragment
 
-  fragment = router.fragment()
-  (name, code) = fragment.cut('=')
-  if name != "challenge" { return }
+  :challenge(code) = address.fragment else return
   found = challenger(code)
 
   // Left in the address, it would be asked about again, or undo Stop racing, at each reload.
-  router.replace("?canyon={game.dive.canyon.number}")
+  router.replace(address.of_canyon(game.dive.canyon.number))
   match found {
     some(rival) => start(rival, is_from_link: true)
     none => toasts.show("This challenge can't be read.", kind: :error, duration: 10s)
   }
 }
 
-fn challenger(code: Str?) -> Rival? {
-  challenge.rival_in(try code, try game.asked_canyon(), vocabulary.words)
+fn challenger(code: Str) -> Rival? {
+  challenge.rival_in(code, try address.asked_canyon, vocabulary.words)
 }
