@@ -1,6 +1,5 @@
 // The state of the page, and the ways that a player can change it.
 import router
-import storage
 import ./address
 import ./advice
 import ./canyon { CanyonNumber }
@@ -8,27 +7,21 @@ import ./dive { Dive }
 import ./ghost
 import ./hint
 import ./keyboard { Layout }
-import ./logbook { Records }
 import ./playback { Playhead }
+import ./records
 import ./rival { Rival }
 import ./saved_dive { SavedDive }
-import ./settings { Settings }
+import ./settings
 import ./tab_dives
 import ./vocabulary
 
 const longest_draft = 16
-
-live settings = storage.slot("settings", Settings {})
-live records = storage.slot("records", Records {})
 
 // This is read once, so that the dive, its rival and its hints are all of one canyon at midnight.
 var opened = tab_dives.opening(address.asked_canyon)
 
 pub var dive = @opened.replay(vocabulary.words)
 pub var rival = rival_of(@opened)
-
-// This is read once, so that another tab can't change the layout in the middle of a word.
-pub var layout = @settings.value.layout
 
 // The letters that have been typed for the next word, and whether they've been tried and refused.
 pub var draft = ""
@@ -64,20 +57,13 @@ live is_anyone_swimming = @is_swimming or @ghost_playhead != ghost_goal()
 pub live outcome = @rival?.outcome(@dive, @hints)
 
 pub live refusal = @dive.refusal(@draft, vocabulary.words)
-pub live preview = @dive.preview(@draft, @layout)
-pub live is_on_target = @refusal is none and @dive.would_catch(@draft, @layout)
+pub live preview = @dive.preview(@draft, settings.layout)
+pub live is_on_target = @refusal is none and @dive.would_catch(@draft, settings.layout)
 pub live completions = advice.completions(@dive, @draft)
-
-pub live is_muted = @settings.value.is_muted
-pub live all_records = @records.value
-
-pub fn kept_dive(number: CanyonNumber) -> Rival? {
-  @records.value.kept_dive(number, vocabulary.words)
-}
 
 fn asked_kept_dive() -> Rival? {
   :kept_ribbon(number) = address.fragment else return none
-  kept = try kept_dive(number)
+  kept = try records.kept_dive(number)
   if tab_dives.is_racing(kept) { none } else { kept }
 }
 
@@ -181,12 +167,9 @@ pub fn keep_swimming() { @shows_ribbon = false }
 
 // Any swim under way is finished at once, so that no flap is ever seen on the wrong side.
 pub fn choose_layout(chosen: Layout) {
-  @layout = chosen
-  @settings.change(it => it.layout = chosen)
+  settings.set_layout(chosen)
   finish_swims()
 }
-
-pub fn toggle_mute() { @settings.change(it => it.is_muted = not it.is_muted) }
 
 pub fn set_draft(text: Str) {
   letters = text.lower_ascii().bytes.filter(letter => letter is 'a'..='z').utf8_lossy()
@@ -196,7 +179,7 @@ pub fn set_draft(text: Str) {
 
 // The hint is put in the field, where it's previewed, and the player may still choose another.
 pub fn take_hint() {
-  set_draft(hint.best_word(@dive, @layout, vocabulary.words) else return)
+  set_draft(hint.best_word(@dive, settings.layout, vocabulary.words) else return)
   @tally.add(@dive)
   save_dive()
 }
@@ -204,17 +187,14 @@ pub fn take_hint() {
 // A word can be played while others are still being swum, and takes its turn after them.
 pub fn play_draft() {
   if @draft.is_empty() { return }
-  @dive.play(@draft, @layout, vocabulary.words) catch _ {
+  @dive.play(@draft, settings.layout, vocabulary.words) catch _ {
     @was_refused = true
     return
   }
 
   set_draft("")
   save_dive()
-  if @dive.is_finished() {
-    (finished, hint_count) = (@dive, @hints)
-    @records.change(it => it.enter(finished, hint_count, vocabulary.words))
-  }
+  if @dive.is_finished() { records.enter(@dive, @hints) }
 }
 
 // Only that word's flaps are cut, so the words before it go on being swum.

@@ -3,12 +3,13 @@ import icons { Icon }
 import ./advice
 import ./game
 import ./keys { KeyboardHalf, LayoutPicker }
+import ./settings
 import ./word_form { WordForm }
 
 live message = if game.is_swimming and game.draft.is_empty() {
   "Swimming…"
 } else {
-  advice.about(game.dive, game.layout, game.draft)
+  advice.about(game.dive, settings.layout, game.draft)
 }
 
 pub view Helm() {

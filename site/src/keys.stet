@@ -1,6 +1,7 @@
 // The keyboard on the screen, which shows each letter's side and can be tapped.
 import ./game
 import ./keyboard { Layout, Side }
+import ./settings
 import ./word_form
 
 // The letters that could come next in a word that can still be played.
@@ -12,7 +13,7 @@ pub view KeyboardHalf(side: Side) {
 
   <div class="half fin-{side.name}" role="group" aria-label={title}>
     <p aria-hidden="true">{title}</p>
-    for row in game.layout.half(side).words().list() {
+    for row in settings.layout.half(side).words().list() {
       <div class="keys">
         for letter in row.bytes { <Key letter={letter}/> }
       </div>
@@ -34,7 +35,11 @@ view Key(letter: u8) {
 }
 
 pub view LayoutPicker() {
-  <select aria-label="Keyboard layout" value={game.layout} on.change={game.choose_layout(value)}>
+  <select
+    aria-label="Keyboard layout"
+    value={settings.layout}
+    on.change={game.choose_layout(value)}
+  >
     for layout in Layout.all { <option value={layout.name}>{layout.label}</option> }
   </select>
 }

@@ -1,7 +1,7 @@
 // How to play, which shows while the dive has no words.
-import ./game
 import ./keyboard { Layout }
 import ./letters { Letters }
+import ./settings
 import ./word_form
 
 // A word for the left hand alone, one for the right, and one that alternates.
@@ -12,7 +12,7 @@ table examples(layout: Layout) -> (Str, Str, Str) {
 }
 
 pub view Lesson() {
-  (left, right, both) = examples(game.layout)
+  (left, right, both) = examples(settings.layout)
 
   <aside aria-label="How to play">
     <p class="in-full">
@@ -32,7 +32,7 @@ pub view Lesson() {
 
 view Example(word: Str, effect: Str) {
   <button class="plain" aria-label="{word} {effect}" on.click={word_form.retype(word)}>
-    <span><Letters word={word} layout={game.layout}/></span>
+    <span><Letters word={word} layout={settings.layout}/></span>
     <small>{effect}</small>
   </button>
 }

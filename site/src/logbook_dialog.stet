@@ -8,6 +8,7 @@ import ./address
 import ./canyon { CanyonNumber, canyon_of_the_day }
 import ./game
 import ./race
+import ./records
 import ./tab_dives
 
 data Entry { canyon: CanyonNumber }
@@ -44,7 +45,7 @@ pub fn back_to_dive() {
 pub view LogbookDialog() {
   var today = canyon_of_the_day(Clock.now())
 
-  live entries = game.all_records.listed(@today).map(canyon => Entry { canyon })
+  live entries = records.all.listed(@today).map(canyon => Entry { canyon })
   live columns = [
     data_table.column("name", "Canyon", has_data: false),
     data_table.column("record", "Record", has_data: false),
@@ -82,14 +83,14 @@ pub view LogbookDialog() {
 }
 
 view Record(number: CanyonNumber) {
-  match game.all_records.fewest_words.get(number) {
+  match records.all.fewest_words.get(number) {
     some(words) => <span class="record">"{words} words"</span>
     none => <span class="muted">"None yet"</span>
   }
 }
 
 view KeptDive(number: CanyonNumber) {
-  if game.kept_dive(number) is some(kept) {
+  if records.kept_dive(number) is some(kept) {
     is_hidden = tab_dives.is_racing(kept)
     <div class="offers">
       <button class="small primary" on.click={race.start(kept)}>"Race"</button>

@@ -2,6 +2,7 @@
 import browser
 import icons { Icon }
 import ./game
+import ./settings
 
 // These make a pentatonic scale, in which any word is in tune.
 const frequencies = [196.0, 220.0, 261.63, 293.66, 329.63]
@@ -33,7 +34,7 @@ task sound_catches {
 }
 
 fn ring(frequency: F64, pan: F64 = 0.0, delay: F64 = 0.0) {
-  if game.is_muted { return }
+  if settings.is_muted { return }
   context = @audio else return
   start = context.current_time + delay
   tone = OscillatorNode(context, frequency: frequency, type: :sine)
@@ -53,9 +54,9 @@ pub view MuteButton() {
   <button
     class="ghost icon"
     aria-label="Mute"
-    aria-pressed={game.is_muted}
-    on.click={game.toggle_mute()}
+    aria-pressed={settings.is_muted}
+    on.click={settings.toggle_mute()}
   >
-    <Icon name={if game.is_muted { icons.volume_x } else { icons.volume_2 }}/>
+    <Icon name={if settings.is_muted { icons.volume_x } else { icons.volume_2 }}/>
   </button>
 }

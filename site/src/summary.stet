@@ -11,6 +11,7 @@ import ./next_steps { KeptSteps, NextSteps }
 import ./paint/poster
 import ./playback
 import ./poster_layout
+import ./records
 import ./rival { Outcome, Rival }
 
 const most_sharpness = 2.5
@@ -43,7 +44,7 @@ view Sheet(heading: Str, dive: Dive, hints: Size, outcome: Outcome?, children: v
       if outcome is some(ended) { <Scores outcome={ended}/> }
       <Figures dive={dive} hints={hints}/>
       <p>
-        match game.all_records.fewest_words.get(number) {
+        match records.all.fewest_words.get(number) {
           some(words) => "Your best in canyon {number} is {words} words."
           none => "Finish canyon {number} with no hints to set a record."
         }

@@ -1,6 +1,7 @@
 // The field that words are typed in.
 import ./game
 import ./letters { Letters }
+import ./settings
 import ./sound
 
 // Changes the word from outside the field, which gets the focus so that Enter then plays it.
@@ -85,7 +86,7 @@ pub view WordForm() {
 
       // A field has only one color, so its own letters are clear and these lie over them.
       <div class="letters" aria-hidden="true">
-        <Letters word={game.draft} layout={game.layout}/>
+        <Letters word={game.draft} layout={settings.layout}/>
       </div>
     </div>
     <button class="primary">"Swim"</button>
