@@ -1,6 +1,7 @@
 import widgets/dialog
 import widgets/toasts
 import ./copier { BrowserCopier, Copier }
+import ./current
 import ./game
 import ./gauges { Gauges, RivalGauge }
 import ./helm { Helm }
@@ -23,14 +24,14 @@ view Page() {
     } else if game.shows_ribbon {
       <Summary/>
     } else {
-      <div class="sea" class.racing={game.rival is not none}>
-        <Stage key={game.dive.canyon.number}/>
+      <div class="sea" class.racing={current.rival is not none}>
+        <Stage key={current.dive.canyon.number}/>
         <div id="readings">
           <Masthead/>
-          if game.rival is some(rival) { <RivalGauge rival={rival}/> }
+          if current.rival is some(rival) { <RivalGauge rival={rival}/> }
         </div>
       </div>
-      if game.dive.strokes.is_empty() { <Lesson/> }
+      if current.dive.strokes.is_empty() { <Lesson/> }
       <Helm/>
     }
     if game.is_in_logbook and game.kept_in_view is none { <LogbookDialog/> }
@@ -43,7 +44,7 @@ view Masthead() {
   <header>
     <hgroup>
       <h1><span class="fin-left">"Left Fin, "</span><span class="fin-right">"Right Fin"</span></h1>
-      <p>"Canyon {game.dive.canyon.number}"</p>
+      <p>"Canyon {current.dive.canyon.number}"</p>
     </hgroup>
     <Gauges/>
     <div class="buttons"><LogbookButton/><MuteButton/></div>

@@ -1,9 +1,9 @@
 // The state of the page, and the ways that a player can change it.
 import router
 import ./address
-import ./advice
 import ./canyon { CanyonNumber }
-import ./dive { Dive }
+import ./current
+import ./draft
 import ./ghost
 import ./hint
 import ./keyboard { Layout }
@@ -15,51 +15,29 @@ import ./settings
 import ./tab_dives
 import ./vocabulary
 
-const longest_draft = 16
-
-// This is read once, so that the dive, its rival and its hints are all of one canyon at midnight.
-var opened = tab_dives.opening(address.asked_canyon)
-
-pub var dive = @opened.replay(vocabulary.words)
-pub var rival = rival_of(@opened)
-
-// The letters that have been typed for the next word, and whether they've been tried and refused.
-pub var draft = ""
-pub var was_refused = false
-
-var tally = @opened.tally()
-pub live hints = @tally.hints()
-
-pub var playhead = Playhead(playback.all_flaps(@dive).size)
+pub var playhead = Playhead(playback.all_flaps(current.dive).size)
 
 var ghost_playhead = ghost_goal()
 
 // These were made before the dive was loaded or a word was taken back, so they get no chime.
-pub var silent_catches = @dive.catches()
+pub var silent_catches = current.dive.catches()
 
-pub var shows_ribbon = @dive.is_finished()
+pub var shows_ribbon = current.dive.is_finished()
 
 pub live is_in_logbook = address.fragment is :logbook | :kept_ribbon(_)
 pub live kept_in_view = asked_kept_dive()
 
 pub live is_in_view = not @shows_ribbon and not @is_in_logbook
 
-pub live flaps = playback.all_flaps(@dive)
+pub live flaps = playback.all_flaps(current.dive)
 pub live flaps_done = @playhead.flaps_done
 pub live is_swimming = @flaps_done < @flaps.size
-pub live meal = playback.meal(@dive, @flaps_done)
+pub live meal = playback.meal(current.dive, @flaps_done)
 
-pub live ghost_flaps = @rival.map(it => playback.all_flaps(it.dive)) else []
+pub live ghost_flaps = current.rival.map(it => playback.all_flaps(it.dive)) else []
 pub live ghost_flaps_done = @ghost_playhead.flaps_done
 pub live ghost_swimmer = playback.swimmer(@ghost_flaps, @ghost_playhead)
 live is_anyone_swimming = @is_swimming or @ghost_playhead != ghost_goal()
-
-pub live outcome = @rival?.outcome(@dive, @hints)
-
-pub live refusal = @dive.refusal(@draft, vocabulary.words)
-pub live preview = @dive.preview(@draft, settings.layout)
-pub live is_on_target = @refusal is none and @dive.would_catch(@draft, settings.layout)
-pub live completions = advice.completions(@dive, @draft)
 
 fn asked_kept_dive() -> Rival? {
   :kept_ribbon(number) = address.fragment else return none
@@ -67,33 +45,23 @@ fn asked_kept_dive() -> Rival? {
   if tab_dives.is_racing(kept) { none } else { kept }
 }
 
-fn rival_of(saved: SavedDive) -> Rival? {
-  Rival.from_saved(try saved.rival, saved.canyon, vocabulary.words)
-}
-
 fn ghost_goal() -> Playhead { ghost_pace(@playhead) }
 
 fn ghost_pace(own: Playhead) -> Playhead {
-  @rival.map(it => ghost.pace(@dive, own, it.dive)) else Playhead(0)
+  current.rival.map(it => ghost.pace(current.dive, own, it.dive)) else Playhead(0)
 }
 
 fn finish_swims() {
-  @playhead = Playhead(playback.all_flaps(@dive).size)
+  @playhead = Playhead(playback.all_flaps(current.dive).size)
   @ghost_playhead = ghost_goal()
 }
 
-fn as_saved() -> SavedDive { SavedDive.from(@dive, @tally, @rival?.saved()) }
-
-fn save_dive() { tab_dives.keep(as_saved()) }
-
 fn load_dive(saved: SavedDive) {
-  @dive = saved.replay(vocabulary.words)
-  @rival = rival_of(saved)
-  @tally = saved.tally()
+  current.load(saved)
   finish_swims()
-  @silent_catches = @dive.catches()
+  @silent_catches = current.dive.catches()
   @shows_ribbon = false
-  set_draft("")
+  draft.set("")
 }
 
 // Back can restore the page as it was left, though a later page has gone on with the same dive.
@@ -101,31 +69,30 @@ task catch_up {
   run while tab_dives.outside_changes > 0
   restart on tab_dives.outside_changes
 
-  saved = tab_dives.all.by_canyon.get(@dive.canyon.number) else return
-  if saved != as_saved() { load_dive(saved) }
+  saved = tab_dives.all.by_canyon.get(current.dive.canyon.number) else return
+  if saved != current.as_saved() { load_dive(saved) }
 }
 
 // This takes the place of the tab's dive in that canyon, and leaves the others alone.
 pub fn begin(fresh: SavedDive) {
   load_dive(fresh)
-  save_dive()
+  current.save()
   router.replace(address.of_canyon(fresh.canyon))
 }
 
 pub fn dive_again() {
-  begin(SavedDive { canyon: @dive.canyon.number, rival: @rival?.saved() })
+  begin(SavedDive { canyon: current.dive.canyon.number, rival: current.rival?.saved() })
 }
 
 // This gives up the dive that's under way, and its rival.
 pub fn leave_for(number: CanyonNumber) {
-  tab_dives.give_up(@dive.canyon.number)
+  tab_dives.give_up(current.dive.canyon.number)
   begin(SavedDive { canyon: number })
 }
 
 pub fn stop_racing() {
-  @rival = none
+  current.drop_rival()
   @ghost_playhead = ghost_goal()
-  save_dive()
 }
 
 // Back and the logbook's links change the address without loading the page again.
@@ -133,13 +100,13 @@ task follow_address {
   restart on address.asked_canyon
 
   saved = tab_dives.opening(address.asked_canyon)
-  if saved.canyon == @dive.canyon.number { return }
+  if saved.canyon == current.dive.canyon.number { return }
   load_dive(saved)
   arrive()
 }
 
 // Shows the screen that a link to this canyon would open on.
-pub fn arrive() { @shows_ribbon = @dive.is_finished() }
+pub fn arrive() { @shows_ribbon = current.dive.is_finished() }
 
 // A swim waits while the ribbon or the logbook hides it, so that each flap is seen.
 task swim_along {
@@ -155,7 +122,7 @@ task swim_along {
 }
 
 task end_dive {
-  run while @dive.is_finished() and not @is_anyone_swimming
+  run while current.dive.is_finished() and not @is_anyone_swimming
 
   // This leaves time to see the last catch.
   await sleep(1s)
@@ -171,39 +138,29 @@ pub fn choose_layout(chosen: Layout) {
   finish_swims()
 }
 
-pub fn set_draft(text: Str) {
-  letters = text.lower_ascii().bytes.filter(letter => letter is 'a'..='z').utf8_lossy()
-  @draft = letters.first_bytes(longest_draft)
-  @was_refused = false
-}
-
 // The hint is put in the field, where it's previewed, and the player may still choose another.
 pub fn take_hint() {
-  set_draft(hint.best_word(@dive, settings.layout, vocabulary.words) else return)
-  @tally.add(@dive)
-  save_dive()
+  draft.set(hint.best_word(current.dive, settings.layout, vocabulary.words) else return)
+  current.count_hint()
 }
 
 // A word can be played while others are still being swum, and takes its turn after them.
 pub fn play_draft() {
-  if @draft.is_empty() { return }
-  @dive.play(@draft, settings.layout, vocabulary.words) catch _ {
-    @was_refused = true
+  if draft.text.is_empty() { return }
+  current.play(draft.text, settings.layout) catch _ {
+    draft.refuse()
     return
   }
 
-  set_draft("")
-  save_dive()
-  if @dive.is_finished() { records.enter(@dive, @hints) }
+  draft.set("")
+  if current.dive.is_finished() { records.enter(current.dive, current.hints) }
 }
 
 // Only that word's flaps are cut, so the words before it go on being swum.
 pub fn take_back() {
-  set_draft(@dive.take_back() else return)
-  @tally.step_back(@dive)
-  at_rest = Playhead(playback.all_flaps(@dive).size)
+  draft.set(current.take_back() else return)
+  at_rest = Playhead(playback.all_flaps(current.dive).size)
   @playhead.cut_back(at_rest.flaps_done)
   @ghost_playhead.cut_back(ghost_pace(at_rest).flaps_done)
   @silent_catches = @meal.catches
-  save_dive()
 }

@@ -1,5 +1,6 @@
 // The figures that lie over the canvas.
 import icons { Icon }
+import ./current
 import ./food { Prey }
 import ./game
 import ./playback
@@ -12,7 +13,7 @@ live ghost_depth = swim.end_of(game.ghost_flaps[..game.ghost_flaps_done], swim.s
 pub view Gauges() {
   <dl>
     <div><dt>"Depth"</dt><dd id="depth">"{@depth.with_commas()} m"</dd></div>
-    <div><dt>"Words"</dt><dd id="words">"{game.dive.strokes.size}"</dd></div>
+    <div><dt>"Words"</dt><dd id="words">"{current.dive.strokes.size}"</dd></div>
     <div><dt>"Eaten"</dt><dd id="eaten"><Pips catches={game.meal.catches}/></dd></div>
   </dl>
 }

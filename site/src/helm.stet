@@ -1,15 +1,17 @@
 // The controls under the canvas: the word's field, between the two halves of the keyboard.
 import icons { Icon }
 import ./advice
+import ./current
+import ./draft
 import ./game
 import ./keys { KeyboardHalf, LayoutPicker }
 import ./settings
 import ./word_form { WordForm }
 
-live message = if game.is_swimming and game.draft.is_empty() {
+live message = if game.is_swimming and draft.text.is_empty() {
   "Swimming…"
 } else {
-  advice.about(game.dive, settings.layout, game.draft)
+  advice.about(current.dive, settings.layout, draft.text)
 }
 
 pub view Helm() {
@@ -17,7 +19,7 @@ pub view Helm() {
     <KeyboardHalf side={:left}/>
     <div class="middle">
       <WordForm/>
-      <p role="status" class.on-target={game.is_on_target} class.refused={game.was_refused}>
+      <p role="status" class.on-target={draft.is_on_target} class.refused={draft.was_refused}>
         {@message}
       </p>
       <div class="tools">
@@ -34,12 +36,16 @@ pub view Helm() {
           class="ghost take-back"
           aria-label="Take back"
           aria-keyshortcuts="Control+Z Meta+Z"
-          disabled={not game.dive.can_take_back()}
+          disabled={not current.dive.can_take_back()}
           on.click={word_form.take_back()}
         >
           <Icon name={icons.undo_2}/><span>"Take back"</span>
         </button>
-        <button class="ghost" disabled={game.dive.strokes.is_empty()} on.click={game.show_ribbon()}>
+        <button
+          class="ghost"
+          disabled={current.dive.strokes.is_empty()}
+          on.click={game.show_ribbon()}
+        >
           <Icon name={icons.spline}/>"Ribbon"
         </button>
         <button

@@ -1,11 +1,12 @@
 // The keyboard on the screen, which shows each letter's side and can be tapped.
+import ./draft
 import ./game
 import ./keyboard { Layout, Side }
 import ./settings
 import ./word_form
 
 // The letters that could come next in a word that can still be played.
-live next_letters = Set.of(game.completions.filter_map(word => word.get(game.draft.size)))
+live next_letters = Set.of(draft.completions.filter_map(word => word.get(draft.text.size)))
 live flapping = game.flaps.get(game.flaps_done)?.letter
 
 pub view KeyboardHalf(side: Side) {
@@ -28,7 +29,7 @@ view Key(letter: u8) {
     class.dead-end={not @next_letters.has(letter)}
     class.flapping={@flapping == letter}
     tabindex="-1"
-    on.click={word_form.retype("{game.draft}{Char(letter)}")}
+    on.click={word_form.retype("{draft.text}{Char(letter)}")}
   >
     "{Char(letter)}"
   </button>

@@ -7,6 +7,7 @@ import ./address
 import ./canyon { CanyonNumber, canyon_count }
 import ./challenge
 import ./copier { Copier }
+import ./current
 import ./dive { Dive }
 import ./game
 import ./logbook_dialog
@@ -15,11 +16,11 @@ import ./rival { Rival }
 
 pub view NextSteps() {
   <div>
-    if not game.dive.is_finished() {
+    if not current.dive.is_finished() {
       <button class="primary whole-row" on.click={game.keep_swimming()}>"Keep swimming"</button>
     }
     <button
-      class.primary={game.dive.is_finished()}
+      class.primary={current.dive.is_finished()}
       on.click={if await may_leave() { game.leave_for(Random.below(canyon_count) + 1) }}
     >
       <Icon name={icons.shuffle}/>"New canyon"
@@ -27,8 +28,12 @@ pub view NextSteps() {
     <button on.click={if await may_leave() { game.dive_again() }}>
       <Icon name={icons.rotate_ccw}/>"Dive again"
     </button>
-    <Sharing key={challenge.code_of(game.dive, game.hints)} dive={game.dive} hints={game.hints}/>
-    if game.rival is not none {
+    <Sharing
+      key={challenge.code_of(current.dive, current.hints)}
+      dive={current.dive}
+      hints={current.hints}
+    />
+    if current.rival is not none {
       <button class="ghost whole-row" on.click={game.stop_racing()}>"Stop racing"</button>
     }
   </div>
@@ -114,7 +119,7 @@ view UncopiedNotice(link: Str, on.dismiss) {
 }
 
 fn may_leave() -> Bool {
-  if game.dive.is_finished() { return true }
+  if current.dive.is_finished() { return true }
   detail = "Its words and its ribbon will be lost."
   await dialog.confirm("Leave this dive?", detail: detail, accept: "Leave")
 }

@@ -4,6 +4,7 @@ import widgets/dialog
 import widgets/toasts
 import ./address
 import ./challenge
+import ./current
 import ./game
 import ./rival { Rival }
 import ./saved_dive { SavedDive }
@@ -46,7 +47,7 @@ task take_challenge {
   found = challenger(code)
 
   // Left in the address, it would be asked about again, or undo Stop racing, at each reload.
-  router.replace(address.of_canyon(game.dive.canyon.number))
+  router.replace(address.of_canyon(current.dive.canyon.number))
   match found {
     some(rival) => start(rival, is_from_link: true)
     none => toasts.show("This challenge can't be read.", kind: :error, duration: 10s)

@@ -1,14 +1,16 @@
 // The canvas that the dive is played on.
 import browser
 import ./band
+import ./current
+import ./draft
 import ./game
 import ./paint/brush { Pen }
 import ./paint/scene { Motion, Scene }
 import ./playback
 import ./vector { Vector }
 
-live ribbon = band.pieces(game.dive)
-live ghost_ribbon = game.rival.map(rival => band.pieces(rival.dive)) else []
+live ribbon = band.pieces(current.dive)
+live ghost_ribbon = current.rival.map(rival => band.pieces(rival.dive)) else []
 
 pub view Stage() {
   <canvas id="stage" role="img" aria-label="The canyon" on.mount={await animate(element)}></canvas>
@@ -34,14 +36,14 @@ fn animate(canvas: HTMLCanvasElement) {
 
 fn paint_frame(pen: Pen, edit motion: Motion, size: Vector, covered: F64, seconds: F64) {
   shown = Scene {
-    dive: game.dive,
+    dive: current.dive,
     swimmer: playback.swimmer(game.flaps, game.playhead),
     meal: game.meal,
     wake: @ribbon[..game.flaps_done],
-    preview: game.preview,
-    is_playable: game.refusal is none,
-    is_on_target: game.is_on_target,
-    ghost: if game.rival is none { none } else { game.ghost_swimmer },
+    preview: draft.preview,
+    is_playable: draft.refusal is none,
+    is_on_target: draft.is_on_target,
+    ghost: if current.rival is none { none } else { game.ghost_swimmer },
     ghost_wake: @ghost_ribbon[..game.ghost_flaps_done],
   }
 

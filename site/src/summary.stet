@@ -2,9 +2,9 @@
 import browser
 import icons { Icon }
 import extra/zoomable { Zoom, Zoomable }
+import ./current
 import ./dive { Dive }
 import ./food { Prey }
-import ./game
 import ./letters { Letters }
 import ./logbook_dialog { LogbookButton }
 import ./next_steps { KeptSteps, NextSteps }
@@ -17,9 +17,9 @@ import ./rival { Outcome, Rival }
 const most_sharpness = 2.5
 
 pub view Summary() {
-  heading = if game.dive.is_finished() { "A well-fed octopus" } else { "Your dive so far" }
+  heading = if current.dive.is_finished() { "A well-fed octopus" } else { "Your dive so far" }
 
-  <Sheet heading={heading} dive={game.dive} hints={game.hints} outcome={game.outcome}>
+  <Sheet heading={heading} dive={current.dive} hints={current.hints} outcome={current.outcome}>
     <NextSteps/>
   </Sheet>
 }

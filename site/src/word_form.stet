@@ -1,4 +1,6 @@
 // The field that words are typed in.
+import ./current
+import ./draft
 import ./game
 import ./letters { Letters }
 import ./settings
@@ -6,7 +8,7 @@ import ./sound
 
 // Changes the word from outside the field, which gets the focus so that Enter then plays it.
 pub fn retype(text: Str) {
-  game.set_draft(text)
+  draft.set(text)
   Window.focus("word")
 }
 
@@ -20,14 +22,14 @@ pub fn take_back() {
   Window.focus("word")
 }
 
-pub fn delete_letter() { retype(game.draft.first_bytes(max(game.draft.size - 1, 0))) }
+pub fn delete_letter() { retype(draft.text.first_bytes(max(draft.text.size - 1, 0))) }
 
 // The game's keys work whichever control has the focus, except that Enter and Space are its own.
 pub fn take_stray_key(event: KeyEvent) {
   if is_undo(event) {
     // Even with nothing to take back, the browser's own undo mustn't change the field.
     event.prevent_default()
-    if game.dive.can_take_back() and not event.repeat { take_back() }
+    if current.dive.can_take_back() and not event.repeat { take_back() }
     return
   }
 
@@ -37,7 +39,7 @@ pub fn take_stray_key(event: KeyEvent) {
     "Escape" => retype("")
     "Backspace" => delete_letter()
     "Enter" | " " if event.target_is_self => play()
-    typed if typed.bytes is ['a'..='z' | 'A'..='Z'] => retype("{game.draft}{typed}")
+    typed if typed.bytes is ['a'..='z' | 'A'..='Z'] => retype("{draft.text}{typed}")
     else => return
   }
 
@@ -69,24 +71,24 @@ fn play() {
 
 pub view WordForm() {
   <form on.submit={play()}>
-    <div class="field" class.refused={game.was_refused}>
+    <div class="field" class.refused={draft.was_refused}>
       <input
         id="word"
         aria-label="Your word"
-        aria-invalid={game.was_refused}
+        aria-invalid={draft.was_refused}
         placeholder="type a word"
         autofocus
         inputmode="none"
         autocomplete="off"
         spellcheck="false"
-        value={game.draft}
-        on.input={game.set_draft(value)}
+        value={draft.text}
+        on.input={draft.set(value)}
         on.keydown={take_field_key(event)}
       />
 
       // A field has only one color, so its own letters are clear and these lie over them.
       <div class="letters" aria-hidden="true">
-        <Letters word={game.draft} layout={settings.layout}/>
+        <Letters word={draft.text} layout={settings.layout}/>
       </div>
     </div>
     <button class="primary">"Swim"</button>
