@@ -4,23 +4,16 @@ import ./address
 import ./canyon { CanyonNumber }
 import ./current
 import ./draft
-import ./ghost
 import ./hint
 import ./keyboard { Layout }
-import ./playback { Playhead }
+import ./playheads
 import ./records
 import ./rival { Rival }
 import ./saved_dive { SavedDive }
 import ./settings
+import ./sound
 import ./tab_dives
 import ./vocabulary
-
-pub var playhead = Playhead(playback.all_flaps(current.dive).size)
-
-var ghost_playhead = ghost_goal()
-
-// These were made before the dive was loaded or a word was taken back, so they get no chime.
-pub var silent_catches = current.dive.catches()
 
 pub var shows_ribbon = current.dive.is_finished()
 
@@ -29,37 +22,16 @@ pub live kept_in_view = asked_kept_dive()
 
 pub live is_in_view = not @shows_ribbon and not @is_in_logbook
 
-pub live flaps = playback.all_flaps(current.dive)
-pub live flaps_done = @playhead.flaps_done
-pub live is_swimming = @flaps_done < @flaps.size
-pub live meal = playback.meal(current.dive, @flaps_done)
-
-pub live ghost_flaps = current.rival.map(it => playback.all_flaps(it.dive)) else []
-pub live ghost_flaps_done = @ghost_playhead.flaps_done
-pub live ghost_swimmer = playback.swimmer(@ghost_flaps, @ghost_playhead)
-live is_anyone_swimming = @is_swimming or @ghost_playhead != ghost_goal()
-
 fn asked_kept_dive() -> Rival? {
   :kept_ribbon(number) = address.fragment else return none
   kept = try records.kept_dive(number)
   if tab_dives.is_racing(kept) { none } else { kept }
 }
 
-fn ghost_goal() -> Playhead { ghost_pace(@playhead) }
-
-fn ghost_pace(own: Playhead) -> Playhead {
-  current.rival.map(it => ghost.pace(current.dive, own, it.dive)) else Playhead(0)
-}
-
-fn finish_swims() {
-  @playhead = Playhead(playback.all_flaps(current.dive).size)
-  @ghost_playhead = ghost_goal()
-}
-
 fn load_dive(saved: SavedDive) {
   current.load(saved)
-  finish_swims()
-  @silent_catches = current.dive.catches()
+  playheads.skip_to_end()
+  sound.silence_catches_so_far()
   @shows_ribbon = false
   draft.set("")
 }
@@ -92,7 +64,7 @@ pub fn leave_for(number: CanyonNumber) {
 
 pub fn stop_racing() {
   current.drop_rival()
-  @ghost_playhead = ghost_goal()
+  playheads.place_ghost()
 }
 
 // Back and the logbook's links change the address without loading the page again.
@@ -110,19 +82,18 @@ pub fn arrive() { @shows_ribbon = current.dive.is_finished() }
 
 // A swim waits while the ribbon or the logbook hides it, so that each flap is seen.
 task swim_along {
-  run while @is_anyone_swimming and @is_in_view
+  run while playheads.is_anyone_swimming and @is_in_view
 
   var last_frame = await Window.next_frame()
   loop {
     now = await Window.next_frame()
-    @playhead.advance(now - last_frame, @flaps.size)
-    @ghost_playhead.follow(ghost_goal())
+    playheads.advance(now - last_frame)
     last_frame = now
   }
 }
 
 task end_dive {
-  run while current.dive.is_finished() and not @is_anyone_swimming
+  run while current.dive.is_finished() and not playheads.is_anyone_swimming
 
   // This leaves time to see the last catch.
   await sleep(1s)
@@ -135,7 +106,7 @@ pub fn keep_swimming() { @shows_ribbon = false }
 // Any swim under way is finished at once, so that no flap is ever seen on the wrong side.
 pub fn choose_layout(chosen: Layout) {
   settings.set_layout(chosen)
-  finish_swims()
+  playheads.skip_to_end()
 }
 
 // The hint is put in the field, where it's previewed, and the player may still choose another.
@@ -156,11 +127,8 @@ pub fn play_draft() {
   if current.dive.is_finished() { records.enter(current.dive, current.hints) }
 }
 
-// Only that word's flaps are cut, so the words before it go on being swum.
 pub fn take_back() {
   draft.set(current.take_back() else return)
-  at_rest = Playhead(playback.all_flaps(current.dive).size)
-  @playhead.cut_back(at_rest.flaps_done)
-  @ghost_playhead.cut_back(ghost_pace(at_rest).flaps_done)
-  @silent_catches = @meal.catches
+  playheads.cut_back()
+  sound.silence_catches_so_far()
 }

@@ -4,22 +4,23 @@ import ./current
 import ./food { Prey }
 import ./game
 import ./playback
+import ./playheads
 import ./rival { Rival }
 import ./swim
 
-live depth = swim.end_of(game.flaps[..game.flaps_done], swim.start).at.y
-live ghost_depth = swim.end_of(game.ghost_flaps[..game.ghost_flaps_done], swim.start).at.y
+live depth = swim.end_of(playheads.flaps[..playheads.flaps_done], swim.start).at.y
+live ghost_depth = swim.end_of(playheads.ghost_flaps[..playheads.ghost_flaps_done], swim.start).at.y
 
 pub view Gauges() {
   <dl>
     <div><dt>"Depth"</dt><dd id="depth">"{@depth.with_commas()} m"</dd></div>
     <div><dt>"Words"</dt><dd id="words">"{current.dive.strokes.size}"</dd></div>
-    <div><dt>"Eaten"</dt><dd id="eaten"><Pips catches={game.meal.catches}/></dd></div>
+    <div><dt>"Eaten"</dt><dd id="eaten"><Pips catches={playheads.meal.catches}/></dd></div>
   </dl>
 }
 
 pub view RivalGauge(rival: Rival) {
-  live catches = playback.meal(rival.dive, game.ghost_flaps_done).catches
+  live catches = playback.meal(rival.dive, playheads.ghost_flaps_done).catches
 
   <section class="rival" aria-label="Your rival">
     <dl>

@@ -5,10 +5,11 @@ import ./current
 import ./draft
 import ./game
 import ./keys { KeyboardHalf, LayoutPicker }
+import ./playheads
 import ./settings
 import ./word_form { WordForm }
 
-live message = if game.is_swimming and draft.text.is_empty() {
+live message = if playheads.is_swimming and draft.text.is_empty() {
   "Swimming…"
 } else {
   advice.about(current.dive, settings.layout, draft.text)

@@ -2,12 +2,13 @@
 import ./draft
 import ./game
 import ./keyboard { Layout, Side }
+import ./playheads
 import ./settings
 import ./word_form
 
 // The letters that could come next in a word that can still be played.
 live next_letters = Set.of(draft.completions.filter_map(word => word.get(draft.text.size)))
-live flapping = game.flaps.get(game.flaps_done)?.letter
+live flapping = playheads.flaps.get(playheads.flaps_done)?.letter
 
 pub view KeyboardHalf(side: Side) {
   title = if side == :left { "Left fin" } else { "Right fin" }

@@ -1,7 +1,7 @@
 // A soft note for each flap, heard on that fin's side, and a chime for each catch.
 import browser
 import icons { Icon }
-import ./game
+import ./playheads
 import ./settings
 
 // These make a pentatonic scale, in which any word is in tune.
@@ -9,16 +9,21 @@ const frequencies = [196.0, 220.0, 261.63, 293.66, 329.63]
 
 var audio: AudioContext? = none
 
+// These were made before the dive was loaded or a word was taken back, so they get no chime.
+var silent_catches = playheads.meal.catches
+
+pub fn silence_catches_so_far() { @silent_catches = playheads.meal.catches }
+
 // A browser allows sound only if it begins in a click or a key press, so call this from one.
 pub fn wake() {
   if @audio is none and window.supports("AudioContext") { @audio = AudioContext() }
 }
 
 task sound_flaps {
-  run while game.is_swimming
-  restart on game.flaps_done
+  run while playheads.is_swimming
+  restart on playheads.flaps_done
 
-  flap = game.flaps[game.flaps_done]
+  flap = playheads.flaps[playheads.flaps_done]
   frequency = frequencies[Int(flap.letter) % frequencies.size]
   match flap.side {
     :left => ring(frequency, pan: -0.7)
@@ -27,8 +32,8 @@ task sound_flaps {
 }
 
 task sound_catches {
-  run while game.meal.catches > game.silent_catches
-  restart on game.meal.catches
+  run while playheads.meal.catches > @silent_catches
+  restart on playheads.meal.catches
 
   for at, frequency in frequencies { ring(frequency * 4.0, delay: F64(at) * 0.05) }
 }

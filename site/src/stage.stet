@@ -3,10 +3,9 @@ import browser
 import ./band
 import ./current
 import ./draft
-import ./game
 import ./paint/brush { Pen }
 import ./paint/scene { Motion, Scene }
-import ./playback
+import ./playheads
 import ./vector { Vector }
 
 live ribbon = band.pieces(current.dive)
@@ -37,14 +36,14 @@ fn animate(canvas: HTMLCanvasElement) {
 fn paint_frame(pen: Pen, edit motion: Motion, size: Vector, covered: F64, seconds: F64) {
   shown = Scene {
     dive: current.dive,
-    swimmer: playback.swimmer(game.flaps, game.playhead),
-    meal: game.meal,
-    wake: @ribbon[..game.flaps_done],
+    swimmer: playheads.swimmer,
+    meal: playheads.meal,
+    wake: @ribbon[..playheads.flaps_done],
     preview: draft.preview,
     is_playable: draft.refusal is none,
     is_on_target: draft.is_on_target,
-    ghost: if current.rival is none { none } else { game.ghost_swimmer },
-    ghost_wake: @ghost_ribbon[..game.ghost_flaps_done],
+    ghost: if current.rival is none { none } else { playheads.ghost_swimmer },
+    ghost_wake: @ghost_ribbon[..playheads.ghost_flaps_done],
   }
 
   motion.follow(shown, size, seconds)
