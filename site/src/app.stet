@@ -2,12 +2,12 @@ import widgets/dialog
 import widgets/toasts
 import ./copier { BrowserCopier, Copier }
 import ./current
-import ./game
 import ./gauges { Gauges, RivalGauge }
 import ./helm { Helm }
 import ./lesson { Lesson }
 import ./logbook_dialog { LogbookButton, LogbookDialog }
 import ./race
+import ./screen
 import ./sound { MuteButton }
 import ./stage { Stage }
 import ./summary { KeptSummary, Summary }
@@ -15,29 +15,31 @@ import ./word_form
 
 with Copier = BrowserCopier {}
 
-live takes_keys = game.is_in_view and not race.start.running
+live takes_keys = screen.showing is :steering and not race.start.running
 
 view Page() {
   <main class="dark" on.keydown={if @takes_keys { word_form.take_stray_key(event) }}>
-    if game.kept_in_view is some(kept) {
-      <KeptSummary kept={kept}/>
-    } else if game.shows_ribbon {
-      <Summary/>
-    } else {
-      <div class="sea" class.racing={current.rival is not none}>
-        <Stage key={current.dive.canyon.number}/>
-        <div id="readings">
-          <Masthead/>
-          if current.rival is some(rival) { <RivalGauge rival={rival}/> }
-        </div>
-      </div>
-      if current.dive.strokes.is_empty() { <Lesson/> }
-      <Helm/>
+    match screen.showing {
+      :steering | :logbook(:canyon) => <Steering/>
+      :ribbon | :logbook(:ribbon) => <Summary/>
+      :kept_ribbon(kept) => <KeptSummary kept={kept}/>
     }
-    if game.is_in_logbook and game.kept_in_view is none { <LogbookDialog/> }
+    if screen.showing is :logbook(_) { <LogbookDialog/> }
     <dialog.ConfirmDialog/>
     <toasts.ToastList/>
   </main>
+}
+
+view Steering() {
+  <div class="sea" class.racing={current.rival is not none}>
+    <Stage key={current.dive.canyon.number}/>
+    <div id="readings">
+      <Masthead/>
+      if current.rival is some(rival) { <RivalGauge rival={rival}/> }
+    </div>
+  </div>
+  if current.dive.strokes.is_empty() { <Lesson/> }
+  <Helm/>
 }
 
 view Masthead() {

@@ -1,4 +1,5 @@
-// The state of the page, and the ways that a player can change it.
+// The moves that a player makes, and the changes that come by themselves. Each keeps the dive, the
+// draft, the playheads and the screen in step. The state itself is in their files.
 import router
 import ./address
 import ./canyon { CanyonNumber }
@@ -8,31 +9,18 @@ import ./hint
 import ./keyboard { Layout }
 import ./playheads
 import ./records
-import ./rival { Rival }
 import ./saved_dive { SavedDive }
+import ./screen
 import ./settings
 import ./sound
 import ./tab_dives
 import ./vocabulary
 
-pub var shows_ribbon = current.dive.is_finished()
-
-pub live is_in_logbook = address.fragment is :logbook | :kept_ribbon(_)
-pub live kept_in_view = asked_kept_dive()
-
-pub live is_in_view = not @shows_ribbon and not @is_in_logbook
-
-fn asked_kept_dive() -> Rival? {
-  :kept_ribbon(number) = address.fragment else return none
-  kept = try records.kept_dive(number)
-  if tab_dives.is_racing(kept) { none } else { kept }
-}
-
 fn load_dive(saved: SavedDive) {
   current.load(saved)
   playheads.skip_to_end()
   sound.silence_catches_so_far()
-  @shows_ribbon = false
+  screen.close_ribbon()
   draft.set("")
 }
 
@@ -74,15 +62,12 @@ task follow_address {
   saved = tab_dives.opening(address.asked_canyon)
   if saved.canyon == current.dive.canyon.number { return }
   load_dive(saved)
-  arrive()
+  screen.open_as_link()
 }
-
-// Shows the screen that a link to this canyon would open on.
-pub fn arrive() { @shows_ribbon = current.dive.is_finished() }
 
 // A swim waits while the ribbon or the logbook hides it, so that each flap is seen.
 task swim_along {
-  run while playheads.is_anyone_swimming and @is_in_view
+  run while playheads.is_anyone_swimming and screen.showing is :steering
 
   var last_frame = await Window.next_frame()
   loop {
@@ -91,17 +76,6 @@ task swim_along {
     last_frame = now
   }
 }
-
-task end_dive {
-  run while current.dive.is_finished() and not playheads.is_anyone_swimming
-
-  // This leaves time to see the last catch.
-  await sleep(1s)
-  show_ribbon()
-}
-
-pub fn show_ribbon() { @shows_ribbon = true }
-pub fn keep_swimming() { @shows_ribbon = false }
 
 // Any swim under way is finished at once, so that no flap is ever seen on the wrong side.
 pub fn choose_layout(chosen: Layout) {

@@ -3,9 +3,9 @@ import icons { Icon }
 import ./advice
 import ./current
 import ./draft
-import ./game
 import ./keys { KeyboardHalf, LayoutPicker }
 import ./playheads
+import ./screen
 import ./settings
 import ./word_form { WordForm }
 
@@ -45,7 +45,7 @@ pub view Helm() {
         <button
           class="ghost"
           disabled={current.dive.strokes.is_empty()}
-          on.click={game.show_ribbon()}
+          on.click={screen.open_ribbon()}
         >
           <Icon name={icons.spline}/>"Ribbon"
         </button>

@@ -1,45 +1,22 @@
-// The list of canyons and their records. It's in the address, so that Back closes it.
+// The list of canyons and their records.
 import fields
 import icons { Icon }
-import router
 import extra/data_table
 import widgets/dialog
 import ./address
 import ./canyon { CanyonNumber, canyon_of_the_day }
-import ./game
 import ./race
 import ./records
+import ./screen
 import ./tab_dives
 
 data Entry { canyon: CanyonNumber }
 Entry is fields.Fields
 
-// Whether the history's step before this one is known to be the player's own dive.
-var is_over_dive = false
-
-task lose_track_of_history {
-  run while router.arrival == :back_forward
-
-  @is_over_dive = false
-}
-
 pub view LogbookButton() {
-  <button class="ghost opener" aria-label="Logbook" on.click={open()}>
+  <button class="ghost opener" aria-label="Logbook" on.click={screen.open_logbook()}>
     <Icon name={icons.book_open}/><span class="wide-only">"Logbook"</span>
   </button>
-}
-
-fn open() {
-  @is_over_dive = not game.is_in_logbook
-  router.step(address.of_logbook())
-}
-
-// This goes back to whatever the logbook was opened over, which may be a kept ribbon.
-fn close() { router.return_to(address.query_only()) }
-
-pub fn back_to_dive() {
-  if @is_over_dive { return close() }
-  router.replace(address.without_fragment())
 }
 
 pub view LogbookDialog() {
@@ -54,10 +31,10 @@ pub view LogbookDialog() {
 
   live table = data_table.table(@entries, entry => "{entry.canyon}", @columns)
 
-  <dialog.Dialog class="logbook" aria-label="Logbook" on.close={close()}>
+  <dialog.Dialog class="logbook" aria-label="Logbook" on.close={screen.close_logbook()}>
     <header>
       <h2>"Logbook"</h2>
-      <button class="ghost icon" aria-label="Close" on.click={close()}>
+      <button class="ghost icon" aria-label="Close" on.click={screen.close_logbook()}>
         <Icon name={icons.x}/>
       </button>
     </header>
@@ -68,7 +45,7 @@ pub view LogbookDialog() {
       view cell(entry, field) {
         match field {
           "name" => {
-            <a href={address.of_canyon(entry.canyon)} on.click={game.arrive()}>
+            <a href={address.of_canyon(entry.canyon)} on.click={screen.open_as_link()}>
               "Canyon {entry.canyon}"
             </a>
             if entry.canyon == @today { <small>"Today"</small> }
@@ -94,11 +71,7 @@ view KeptDive(number: CanyonNumber) {
     is_hidden = tab_dives.is_racing(kept)
     <div class="offers">
       <button class="small primary" on.click={race.start(kept)}>"Race"</button>
-      <button
-        class="small"
-        disabled={is_hidden}
-        on.click={router.replace(address.of_kept_ribbon(number))}
-      >
+      <button class="small" disabled={is_hidden} on.click={screen.open_kept_ribbon(number)}>
         "See ribbon"
       </button>
     </div>

@@ -10,14 +10,14 @@ import ./copier { Copier }
 import ./current
 import ./dive { Dive }
 import ./game
-import ./logbook_dialog
 import ./race
 import ./rival { Rival }
+import ./screen
 
 pub view NextSteps() {
   <div>
     if not current.dive.is_finished() {
-      <button class="primary whole-row" on.click={game.keep_swimming()}>"Keep swimming"</button>
+      <button class="primary whole-row" on.click={screen.close_ribbon()}>"Keep swimming"</button>
     }
     <button
       class.primary={current.dive.is_finished()}
@@ -41,7 +41,7 @@ pub view NextSteps() {
 
 pub view KeptSteps(kept: Rival) {
   <div>
-    <button class="primary" on.click={logbook_dialog.back_to_dive()}>"Back to your dive"</button>
+    <button class="primary" on.click={screen.back_to_dive()}>"Back to your dive"</button>
     <button on.click={race.start(kept)}><Icon name={icons.flag}/>"Race"</button>
     <Sharing key={challenge.code_of(kept.dive, kept.hints)} dive={kept.dive} hints={kept.hints}/>
   </div>

@@ -8,6 +8,7 @@ import ./current
 import ./game
 import ./rival { Rival }
 import ./saved_dive { SavedDive }
+import ./screen
 import ./tab_dives
 import ./vocabulary
 
@@ -20,7 +21,7 @@ pub action start(rival: Rival, is_from_link: Bool = false) {
   saved = tab_dives.all.in_canyon(number)
   if saved.rival == rival.saved() and (is_from_link or not is_over(saved)) {
     router.replace(address.of_canyon(number))
-    game.arrive()
+    screen.open_as_link()
   } else if await may_replace(saved) {
     game.begin(SavedDive { canyon: number, rival: rival.saved() })
   }
