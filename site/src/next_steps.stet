@@ -28,11 +28,7 @@ pub view NextSteps() {
     <button on.click={if await may_leave() { game.dive_again() }}>
       <Icon name={icons.rotate_ccw}/>"Dive again"
     </button>
-    <Sharing
-      key={challenge.code_of(current.dive, current.hints)}
-      dive={current.dive}
-      hints={current.hints}
-    />
+    <Sharing dive={current.dive} hints={current.hints}/>
     if current.rival is not none {
       <button class="ghost whole-row" on.click={game.stop_racing()}>"Stop racing"</button>
     }
@@ -43,24 +39,40 @@ pub view KeptSteps(kept: Rival) {
   <div>
     <button class="primary" on.click={screen.back_to_dive()}>"Back to your dive"</button>
     <button on.click={race.start(kept)}><Icon name={icons.flag}/>"Race"</button>
-    <Sharing key={challenge.code_of(kept.dive, kept.hints)} dive={kept.dive} hints={kept.hints}/>
+    <Sharing dive={kept.dive} hints={kept.hints}/>
   </div>
 }
 
-// A link that the browser wouldn't copy, and the id of the button that offered it.
-data Uncopied { link: Text, button: Text }
+table LinkKind | button_id: Literal | once_copied: Str {
+  canyon       | "copy-canyon"      | "Copied. Whoever opens it dives in the same canyon."
+  challenge    | "copy-challenge"   | "Copied. Whoever opens it races your ghost."
+}
 
-// Give this the dive's code as its key, so that a notice doesn't stay on for another ribbon.
+fn link_to(kind: LinkKind, dive: Dive, hints: Size) -> Text {
+  address.shareable(match kind {
+    :canyon => address.of_canyon(dive.canyon.number)
+    :challenge => address.of_challenge(dive.canyon.number, challenge.code_of(dive, hints))
+  })
+}
+
+// A link that the browser wouldn't copy.
+data Uncopied { kind: LinkKind, link: Text }
+
+// The buttons start over for each ribbon, so that a notice doesn't stay on for another.
 view Sharing(dive: Dive, hints: Size) {
+  <SharingButtons key={challenge.code_of(dive, hints)} dive={dive} hints={hints}/>
+}
+
+view SharingButtons(dive: Dive, hints: Size) {
   var uncopied: Uncopied? = none
 
-  fn copy_link(button: Str, to: Href, effect: Str) {
-    link = address.shareable(to)
+  fn copy_link(kind: LinkKind) {
+    link = link_to(kind, dive, hints)
     if await Copier.write(link) is :copied {
       @uncopied = none
-      toasts.show("Copied. Whoever opens it {effect}.", kind: :success)
+      toasts.show(kind.once_copied, kind: :success)
     } else {
-      @uncopied = Uncopied { link, button }
+      @uncopied = Uncopied { kind, link }
 
       // The focus comes second, or it would scroll the other buttons off a phone's screen.
       Window.scroll_into_view("uncopied")
@@ -68,26 +80,17 @@ view Sharing(dive: Dive, hints: Size) {
     }
   }
 
-  number = dive.canyon.number
-
-  <button on.click={await save_picture(number)}><Icon name={icons.download}/>"Save picture"</button>
-  <button
-    id="copy-canyon"
-    on.click={await copy_link("copy-canyon", address.of_canyon(number), "dives in the same canyon")}
-  >
+  <button on.click={await save_picture(dive.canyon.number)}>
+    <Icon name={icons.download}/>"Save picture"
+  </button>
+  <button id={LinkKind.canyon.button_id} on.click={await copy_link(:canyon)}>
     <Icon name={icons.link}/>"Copy canyon link"
   </button>
   if dive.is_finished() {
     <button
-      id="copy-challenge"
+      id={LinkKind.challenge.button_id}
       class="whole-row"
-      on.click={
-        await copy_link(
-          "copy-challenge",
-          address.of_challenge(number, challenge.code_of(dive, hints)),
-          "races your ghost",
-        )
-      }
+      on.click={await copy_link(:challenge)}
     >
       <Icon name={icons.ghost}/>"Copy challenge link"
     </button>
@@ -96,7 +99,7 @@ view Sharing(dive: Dive, hints: Size) {
     <UncopiedNotice
       link={shown.link}
       on.dismiss={
-        Window.focus(shown.button)
+        Window.focus(shown.kind.button_id)
         @uncopied = none
       }
     />

@@ -142,8 +142,10 @@ test "a race is lost by hints, drawn on equal scores, and won on the lower" {
 
   tab.click("Copy challenge link")
   expect tab.copied()?.ends_with(challenge_link(best_dive)) == true
+  expect tab.is_visible("Copied. Whoever opens it races your ghost.")
   tab.click("Copy canyon link")
   expect tab.copied()?.ends_with("/?canyon=7") == true
+  expect tab.is_visible("Copied. Whoever opens it dives in the same canyon.")
 }
 
 test "the rival's hints count against it, and the dive that's kept is the player's alone" {
