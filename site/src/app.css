@@ -26,25 +26,25 @@ hgroup { flex: 1 }
 .buttons { display: flex }
 h1 { margin: 0; font-size: 1.6rem; font-style: italic; white-space: nowrap }
 h1 span { color: var(--fin) }
-hgroup p { margin: 0; color: #b9c8e6; font-size: 0.8rem }
+hgroup p { margin: 0; color: var(--mist); font-size: 0.8rem }
 
-/* A phone has no room to lay the header over the canvas. */
-@media (max-width: 620px) {
+/* The header goes above the canvas. */
+@variant narrow {
   .sea { display: grid; grid-template: auto minmax(0, 1fr) / minmax(0, 1fr) }
   .sea :global(canvas) { grid-area: 2 / 1 / 3 / 2 }
   header { flex-wrap: nowrap; gap: 0.25rem; padding: 0.35rem 0.25rem 0.35rem 0.6rem }
   h1 { font-size: 1rem; white-space: normal }
 }
 
-/* Nor can the rival's strip lie over it, where it would hide the octopus. */
-@media (621px <= width <= 900px) and (min-height: 521px) {
+/* In a race it does here too, or the rival's strip would hide the octopus. */
+@variant tablet {
   .racing { display: grid; grid-template: auto minmax(0, 1fr) / minmax(0, 1fr) }
   .racing :global(canvas) { grid-area: 2 / 1 / 3 / 2 }
   .racing header { padding-block: 0.35rem }
 }
 
-/* On a small phone the title has one line, above the gauges, and both are as high as a button. */
-@media (max-width: 540px) and (max-height: 699px), (max-width: 359px) {
+/* The title has one line, above the gauges, and both are as high as a button. */
+@variant short-or-slim-phone {
   header { display: grid; grid-template-columns: minmax(0, 1fr) auto; gap: 0; padding-block: 0 }
   hgroup { display: flex; gap: 0.5rem; align-items: baseline; white-space: nowrap }
   h1 { font-size: 0.9rem; line-height: 1.25; white-space: nowrap }

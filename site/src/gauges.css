@@ -1,5 +1,5 @@
 dl { display: flex; gap: 1.5rem; margin: 0 }
-dt { color: #b9c8e6; font-size: 0.7rem; letter-spacing: 0.14em; text-transform: uppercase }
+dt { color: var(--mist); font-size: 0.7rem; letter-spacing: 0.14em; text-transform: uppercase }
 dd { display: flex; gap: 4px; align-items: center; height: 1.6rem; margin: 0; font-size: 1.15rem }
 
 #depth, .depth { min-width: 4.2rem; font-variant-numeric: tabular-nums }
@@ -7,15 +7,15 @@ dd { display: flex; gap: 4px; align-items: center; height: 1.6rem; margin: 0; fo
 .pip {
   width: 11px;
   height: 11px;
-  border: 1px solid var(--gold);
+  border: 1px solid var(--catch);
   border-radius: 50%;
   opacity: 0.6;
   transition: background 0.4s, box-shadow 0.4s;
 }
 
-.lit { opacity: 1; background: var(--gold); box-shadow: 0 0 10px var(--gold) }
+.lit { opacity: 1; background: var(--catch); box-shadow: 0 0 10px var(--catch) }
 
-@media (max-width: 960px) {
+@variant no-room-for-large-gauges {
   dl { gap: 0.5rem }
   dt { font-size: 0.6rem; letter-spacing: 0.06em }
   dd { gap: 1px; height: 1.2rem; font-size: 0.85rem }
@@ -24,7 +24,7 @@ dd { display: flex; gap: 4px; align-items: center; height: 1.6rem; margin: 0; fo
 }
 
 .rival {
-  --gold: var(--pale);
+  --catch: var(--pale);
 
   position: absolute;
   inset: 5.5rem 1.25rem auto auto;
@@ -44,7 +44,7 @@ dd { display: flex; gap: 4px; align-items: center; height: 1.6rem; margin: 0; fo
 .rival button:hover { background: #d6deff3a }
 
 /* Where a card would cover the octopus, the rival has a strip under the header. */
-@media (max-width: 900px) and (min-height: 521px), (max-width: 540px) {
+@variant no-room-for-cards {
   .rival {
     position: static;
     display: flex;
@@ -60,14 +60,14 @@ dd { display: flex; gap: 4px; align-items: center; height: 1.6rem; margin: 0; fo
   .rival dl { flex-wrap: nowrap; gap: 2vw }
 }
 
-@media (max-height: 520px) and (min-width: 541px) {
+@variant sideways-phone {
   .rival { top: 3.75rem; gap: 0.3rem; width: 11rem; padding: 0.5rem }
   .rival dt { font-size: 0.6rem; letter-spacing: 0.06em }
   .rival dd { height: 1.2rem; font-size: 0.85rem }
 }
 
-/* A small phone needs the room for its canyon. */
-@media (max-width: 540px) and (max-height: 699px), (max-width: 359px) {
+/* These fit the header, which app.css makes lower at the same size. */
+@variant short-or-slim-phone {
   dt { line-height: 1 }
   dd { height: 1.1rem }
   .rival { gap: 2vw; padding-block: 0 }

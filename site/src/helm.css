@@ -43,12 +43,12 @@
   .tools button:not(.icon) { padding-inline: 0.15rem; font-size: 0.875rem }
 }
 
-p { margin: 0; min-height: 1.5em; text-align: center; color: #b9c8e6 }
+p { margin: 0; min-height: 1.5em; text-align: center; color: var(--mist) }
 .on-target { color: var(--gold); font-weight: 600 }
 .refused { color: var(--coral) }
 
-/* On a phone the halves join, under the field. */
-@media (max-width: 760px) and (orientation: portrait), (max-width: 540px) {
+/* The halves join, under the field. */
+@variant no-room-beside-field {
   .helm {
     --key-width: min(3rem, (100vw - 58px) / 10);
     --key-height: 2.6rem;
@@ -62,7 +62,7 @@ p { margin: 0; min-height: 1.5em; text-align: center; color: #b9c8e6 }
   p { font-size: 0.85rem }
 }
 
-@media (max-height: 520px) and (min-width: 541px) {
+@variant sideways-phone {
   .helm {
     --key-width: clamp(1.35rem, (100vw - 22.5rem) / 10, 1.7rem);
     --key-height: 2rem;
@@ -75,8 +75,7 @@ p { margin: 0; min-height: 1.5em; text-align: center; color: #b9c8e6 }
   p { font-size: 0.8rem }
 }
 
-/* A small phone needs the room for its canyon. */
-@media (max-width: 540px) and (max-height: 699px) {
+@variant short-phone {
   .helm {
     --key-gap: 3px;
     --key-height: 2.2rem;

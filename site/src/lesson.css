@@ -12,7 +12,7 @@ aside {
 }
 
 p { margin: 0; color: #d5e0f5 }
-small { color: #b9c8e6 }
+small { color: var(--mist) }
 .in-brief { display: none }
 
 .examples { display: grid; gap: 0.35rem }
@@ -30,21 +30,21 @@ button:hover { background: #ffffff26 }
 button span { letter-spacing: 0.1em }
 
 /* Where it would cover the octopus, the lesson goes under the canvas. */
-@media (max-width: 900px) and (min-height: 521px), (max-width: 540px) {
+@variant no-room-for-cards {
   aside { position: static; width: auto; gap: 0.4rem; padding: 0.5rem 8px; border: 0 }
   p { font-size: 0.8rem; text-align: center }
   .examples { grid-template-columns: repeat(3, 1fr) }
   button { flex-direction: column; gap: 0; padding: 0.2rem }
 }
 
-@media (max-height: 520px) and (min-width: 541px) {
+@variant sideways-phone {
   aside { top: 3.75rem; width: 14rem; gap: 0.3rem; padding: 0.5rem; font-size: 0.75rem }
   button { min-height: 0; padding-block: 0.1rem }
   .wide-only { display: none }
 }
 
-/* A small phone has room for only two lines of it. */
-@media (max-width: 540px) and (max-height: 639px), (max-width: 359px) {
+/* There's room for only two lines of it. */
+@variant very-short-or-slim-phone {
   aside { gap: 3px; padding-block: 3px; line-height: 1.15 }
   p { font-size: 0.75rem }
   button { min-height: 0; padding: 2px; font-size: 0.8rem; line-height: inherit }

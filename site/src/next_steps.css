@@ -1,8 +1,8 @@
 div { display: grid; grid-template-columns: 1fr 1fr; gap: 0.5rem }
 .whole-row { grid-column: 1 / 3 }
 
-/* Two buttons mustn't be wider than a small phone, where they'd push the notice off its edge. */
-@media (max-width: 359px) {
+/* Two buttons mustn't be wider than the phone, where they'd push the notice off its edge. */
+@variant slim-phone {
   button { padding-inline: 0.25rem; font-size: 0.875rem }
 }
 

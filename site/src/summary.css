@@ -13,15 +13,15 @@ header { display: flex; justify-content: space-between; align-items: center }
 h1 { margin: 0; font-size: 2rem; font-style: italic; outline: none }
 
 dl { display: flex; justify-content: space-between; gap: 0.75rem; margin: 0 }
-dt { color: #b9c8e6; font-size: 0.7rem; letter-spacing: 0.1em; text-transform: uppercase }
+dt { color: var(--mist); font-size: 0.7rem; letter-spacing: 0.1em; text-transform: uppercase }
 dd { margin: 0; color: var(--fin, white); font-size: 1.9rem }
 
-p { margin: 0; color: #b9c8e6 }
+p { margin: 0; color: var(--mist) }
 
 ol { margin: 0; padding-left: 2rem }
 li { margin: 0; padding: 0.3rem 0; border-bottom: 1px solid #14213f }
 li::marker { color: #8497bb }
-li small { float: right; color: var(--gold) }
+li small { float: right; color: var(--catch) }
 .word { letter-spacing: 0.08em }
 
 h2 { display: flex; gap: 0.5rem; align-items: center; margin: 0; color: var(--pale) }
@@ -40,9 +40,10 @@ h2 { display: flex; gap: 0.5rem; align-items: center; margin: 0; color: var(--pa
 .won { border-color: #ffd87866; background: #ffd87814 }
 .won h2 { color: var(--gold) }
 
-.rival-words { --coral: var(--pale); --aqua: #9ea9d6; --gold: #9ea9d6 }
+/* The rival's words are as pale as its ribbon, so that they aren't taken for the player's. */
+.rival-words { --coral: var(--pale); --aqua: #9ea9d6; --catch: #9ea9d6 }
 
-@media (max-width: 860px) and (orientation: portrait) {
+@variant no-room-beside-picture {
   .summary { display: block; overflow-y: auto }
   .picture { height: min(70dvh, 100vw * 13 / 11) }
   section { padding: 1.25rem }
